@@ -1,0 +1,41 @@
+// Tests of the server as a whole. Most of them find each route by themselves.
+import server/access_test { Customer }
+import server/request_search
+import server/scenarios { day, kill, start, stored_rows, wait }
+import ./scenes { add_project, sign_up, with_server }
+
+test "a project is saved once for each idempotency key, and survives a crash" with scenarios {
+  with_server(() => {
+    cleo = sign_up("cleo").with_header("idempotency-key", "k")
+    project = add_project(cleo)
+    kill()
+    start([])
+    expect add_project(cleo) == project
+    expect stored_rows("projects").size == 1
+  })
+}
+
+fn set_up_customer(name: Str) -> Customer {
+  client = sign_up(name)
+  _ = add_project(client, "{name}'s shop")
+  Customer { people: [client] }
+}
+
+test "each route keeps customers apart" with scenarios {
+  set_time_limit(5m)
+  access_test.run(with_server, set_up_customer)
+}
+
+// This fails if a generated request breaks a rule in state.stet, causes a panic or gets a 500.
+test "no sequence of requests breaks a rule" (seed: request_search.Seed) with scenarios {
+  request_search.run(with_server, seed, set_up_customer)
+}
+
+test "an old session needs the password to delete the account" with scenarios {
+  with_server(() => {
+    ann = sign_up("ann")
+    wait(day)
+    expect ann.delete("/me").status() == 403
+    expect ann.call("DELETE", "/me", `{"password":"ann password"}`).status() == 204
+  })
+}

@@ -1,0 +1,85 @@
+// The stored data, and the rules that every change to it has to pass.
+import server/private_rows { Private }
+import server/saved_state { Tx }
+import server/store
+
+const max_projects_per_client = 10
+
+pub type Role = client | freelancer
+pub data Project { name: Text }
+
+pub data SeatIndexes { member: store.Index<Text>, client: store.Index<Text> }
+
+pub SeatIndexes is store.Indexes<(Text, Text), Role> {
+  fn add_keys(edit self, key: (Text, Text), role: Role) {
+    @member.add(key.1)
+    if role is :client { @client.add(key.1) }
+  }
+}
+
+// Every key begins with a project's id, which is also the owner of each `Private` row.
+pub type State {
+  pub projects: store.Table<Text, Private<Project>> = store.Table(),
+
+  // Who is on each project's team, by project and member.
+  pub seats: store.Table<(Text, Text), Role, store.InMemory, SeatIndexes> = store.Table(),
+}
+
+pub State is store.Tables
+
+pub const database = saved_state.Database<State>.new()
+
+pub fn State.role(self, project: Str, member: Str) -> Role? { @seats.get((project, member)) }
+
+pub fn State.remove_project(edit self, project: Str) {
+  State { projects: _, seats: _ } = self  // A new table won't compile until it's listed here.
+  @projects.remove(project)
+  _ = @seats.remove_range(:under(project))
+}
+
+// A client's projects go with their account. The library calls this as the member who has left.
+pub fn State.remove_member(edit self, edit tx: Tx, _member_id: Str) {
+  for (key, role) in @seats.all_with_key(it => it.member, tx.user_id).to_list() {
+    match role {
+      :client => @remove_project(key.0)
+      :freelancer => @seats.remove(key)
+    }
+  }
+}
+
+// The role in which a member makes a change. A new project has no earlier team to ask.
+fn acting_role(before: State, after: State, project: Str, member: Str) -> Role? {
+  if before.projects.has(project) {
+    before.role(project, member)
+  } else {
+    after.role(project, member)
+  }
+}
+
+pub State is saved_state.Stored {
+  keeps_members = true
+
+  fn rules(before: State, after: State, edit tx: Tx) {
+    // A new table won't compile until it's listed here.
+    State { projects, seats } = after
+    user = copy tx.user_id
+
+    by_client = projects.all_changes(
+      before.projects,
+      (project, _, _) => acting_role(before, after, project, user) == :client,
+    )
+    tx.guard_rule("only its client makes or deletes a project", by_client)
+
+    seated_by_client = seats.all_changes(before.seats, ((project, member), _, role) => {
+      acting_role(before, after, project, user) == :client or (member == user and role is none)
+    })
+
+    tx.guard_rule("only the client changes the team, though anyone may leave", seated_by_client)
+
+    tx.guard_rule(
+      "a client has a limited number of projects",
+      seats.count_by(it => it.client, user) <= max_projects_per_client,
+      message: "You have too many projects.",
+    )
+  }
+}
