@@ -1,4 +1,5 @@
 // Tests of the server as a whole. Most of them find each route by themselves.
+import json
 import server/access_test { Customer }
 import server/request_search
 import server/scenarios { day, kill, start, stored_rows, wait }
@@ -16,14 +17,25 @@ test "a project is saved once for each idempotency key, and survives a crash" wi
 }
 
 fn set_up_customer(name: Str) -> Customer {
-  client = sign_up(name)
-  _ = add_project(client, "{name}'s shop")
-  Customer { people: [client] }
+  (client, freelancer, spare) =
+    (sign_up(name), sign_up("{name}-freelancer"), sign_up("{name}-spare"))
+  project = add_project(client, "{name}'s shop")
+  _ = client.post("{project}/team", json.object().put("name", "{name}-freelancer").finish())
+  spare_id =
+    client.post("{project}/team", json.object().put("name", "{name}-spare").finish()).text_at("id")
+  Customer {
+    people: [client, freelancer],
+    leavers: [(spare, client.new_request("DELETE", "{project}/team/{spare_id}", ""))],
+  }
 }
 
 test "each route keeps customers apart" with scenarios {
   set_time_limit(5m)
-  access_test.run(with_server, set_up_customer)
+
+  // A freelancer works for several clients, so any client may add any account by its name.
+  access_test.run(with_server, set_up_customer, [
+    :shared_input("POST /projects/:project/team", "name"),
+  ])
 }
 
 // This fails if a generated request breaks a rule in state.stet, causes a panic or gets a 500.

@@ -1,21 +1,106 @@
-// The routes for projects.
+// The routes for projects and their teams.
+import error
 import json { Json }
 import server/http { Created, Reply, Request, Response, SignedIn }
 import server/private_rows { Private }
 import server/verbs { Verbs }
-import ./state { database, Project }
+import ./access
+import ./state { database, Project, Role }
 
-pub fn add_routes(edit router: http.Router<Text>) { router.write("POST /projects", create) }
+pub fn add_routes(edit router: http.Router<Text>) {
+  router.write("POST /projects", create)
+  router.read("GET /projects", list)
+  router.read("GET /projects/:project", show)
+  router.write("DELETE /projects/:project", delete)
+  router.write("POST /projects/:project/team", add_freelancer)
+  router.write("DELETE /projects/:project/team/:member", remove_freelancer)
+}
 
-type ProjectName = Text where 1 <= it.size <= 200
-data NewProject is Json { name: ProjectName }
-data ProjectId is Json { id: Text }
+type Name = Text where 1 <= it.size <= 200
+data Named is Json { name: Name }
+data NewId is Json { id: Text }
 
-fn create(caller: SignedIn<Text>, request: Request, new: NewProject) -> Response {
+fn create(caller: SignedIn<Text>, request: Request, new: Named) -> Response {
   database.write(request, caller, (state, tx) => {
     id = tx.new_id()
     state.projects.insert(id, Private(id, Project { name: new.name }))
     state.seats.insert((id, tx.user_id), :client)
-    Created(ProjectId { id }).respond()
+    Created(NewId { id }).respond()
+  })
+}
+
+const page_size = 20
+
+data Cursor is http.Query { from: Text = "" }
+data ProjectSummary { id: Text, name: Text, role: Role }
+data ProjectList is Json { projects: List<ProjectSummary>, next: Text? }
+
+fn list(caller: SignedIn<Text>, request: Request, cursor: Cursor) -> ProjectList {
+  database.read(request, state => {
+    seats = state.seats.all_with_key(it => it.member, caller.id)
+    page = seats.page(cursor.from, page_size, ((id, _), role) => {
+      viewer = access.viewer_for(state, caller, id)
+      some(ProjectSummary { id, name: viewer.open(error.found(state.projects.get(id))).name, role })
+    })
+
+    ProjectList { projects: page.items, next: page.next }
+  })
+}
+
+data Teammate { id: Text, name: Text, role: Role }
+data ProjectView is Json { id: Text, name: Text, team: List<Teammate> }
+
+fn show(caller: SignedIn<Text>, project: Str) -> ProjectView {
+  state = database.state()
+  viewer = access.viewer_for(state, caller, project)
+  members = database.members()
+  team = state.seats.all().under(project).to_list().filter_map((((_, id), role)) => {
+    member = try members.get(id)  // A deleted account's seat is removed a moment later.
+    Teammate { id, name: member.name, role }
+  })
+
+  ProjectView {
+    id: project,
+    name: viewer.open(error.found(state.projects.get(project))).name,
+    team,
+  }
+}
+
+fn delete(caller: SignedIn<Text>, request: Request, project: Str) -> Response {
+  database.write(request, caller, (state, tx) => {
+    access.writer_for(state, tx, project).require_client()
+    state.remove_project(project)
+    http.empty(204)
+  })
+}
+
+fn add_freelancer(caller: SignedIn<Text>, request: Request, project: Str, who: Named) -> Response {
+  database.write(request, caller, (state, tx) => {
+    access.writer_for(state, tx, project).require_client()
+    member = tx.members.by_name(who.name)
+      else fail error.new(422, "Nobody has that name.", code: "no_such_member")
+    if state.seats.has((project, member.id)) {
+      fail error.conflict("They're on the team already.", code: "on_team")
+    }
+
+    state.seats.insert((project, member.id), :freelancer)
+    Created(NewId { id: member.id }).respond()
+  })
+}
+
+fn remove_freelancer(
+  caller: SignedIn<Text>,
+  request: Request,
+  project: Str,
+  member: Str,
+) -> Response {
+  database.write(request, caller, (state, tx) => {
+    access.writer_for(state, tx, project).permit_removal(member)
+    if error.found(state.role(project, member)) is :client {
+      fail error.conflict("The client can't leave their project.", code: "client_stays")
+    }
+
+    state.seats.remove((project, member))
+    http.empty(204)
   })
 }

@@ -13,3 +13,11 @@ pub fn sign_up(name: Str) -> TestClient {
 pub fn add_project(client: TestClient, name: Str = "Shop") -> Text {
   "/projects/{client.post("/projects", json.object().put("name", name).finish()).text_at("id")}"
 }
+
+// Returns a client, her freelancer, and the path of their project.
+pub fn set_up_team() -> (TestClient, TestClient, Text) {
+  (cleo, fay) = (sign_up("cleo"), sign_up("fay"))
+  project = add_project(cleo)
+  expect cleo.post("{project}/team", `{"name":"fay"}`).status() == 201
+  (cleo, fay, project)
+}

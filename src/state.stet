@@ -4,6 +4,7 @@ import server/saved_state { Tx }
 import server/store
 
 const max_projects_per_client = 10
+const max_team_size = 50
 
 pub type Role = client | freelancer
 pub data Project { name: Text }
@@ -75,6 +76,15 @@ pub State is saved_state.Stored {
     })
 
     tx.guard_rule("only the client changes the team, though anyone may leave", seated_by_client)
+
+    tx.guard_rule(
+      "a team has a limited size",
+      seats.all_changes(
+        before.seats,
+        ((project, _), _, _) => seats.count_under(project) <= max_team_size,
+      ),
+      message: "The team is full.",
+    )
 
     tx.guard_rule(
       "a client has a limited number of projects",

@@ -41,6 +41,14 @@ test "a client has at most 10 projects" {
   expect not is_allowed("cleo", state => for i in 0..10 { add_project(edit state, "{i}", "cleo") })
 }
 
+test "a team has at most 50 people" {
+  added = each(48, 49)
+  expect is_allowed(
+    "cleo",
+    state => for i in 0..added { state.seats.put(("shop", "{i}"), :freelancer) },
+  ) == (added == 48)
+}
+
 test "a project goes with its client's account, and not with a freelancer's" {
   (user, left) = each(("cleo", 0), ("fay", 1))
   var state = shop(), tx = saved_state.fake_tx(user, Moment.epoch())

@@ -1,0 +1,44 @@
+import server/scenarios { anonymous }
+import ./scenes { add_project, set_up_team, sign_up, with_server }
+
+test "a project is seen by its team, and nobody else" with scenarios {
+  with_server(() => {
+    (cleo, fay, project) = set_up_team()
+    expect cleo.get(project).int_at("team.size") == 2
+    expect fay.get(project).text_at("name") == "Shop"
+    expect fay.get("/projects").text_at("projects.0.role") == "freelancer"
+
+    sam = sign_up("sam")
+    expect sam.get(project).status() == 404 and sam.get("/projects").int_at("projects.size") == 0
+    expect anonymous().get(project).status() == 401
+  })
+}
+
+test "only the client picks the team or deletes the project" with scenarios {
+  with_server(() => {
+    (cleo, fay, project) = set_up_team()
+    _ = sign_up("sam")
+    expect fay.post("{project}/team", `{"name":"sam"}`).status() == 403
+    expect cleo.post("{project}/team", `{"name":"nobody"}`).status() == 422
+    expect cleo.post("{project}/team", `{"name":"cleo"}`).status() == 409
+    expect fay.delete(project).status() == 403
+    expect cleo.delete(project).status() == 204
+    expect fay.get(project).status() == 404
+  })
+}
+
+test "a freelancer who leaves or is dismissed is shut out, and the client stays" with scenarios {
+  is_dismissed = each(true, false)
+  with_server(() => {
+    (cleo, fay) = (sign_up("cleo"), sign_up("fay"))
+    project = add_project(cleo)
+    cleo_id = cleo.get(project).text_at("team.0.id")
+    fay_id = cleo.post("{project}/team", `{"name":"fay"}`).text_at("id")
+    expect fay.delete("{project}/team/{cleo_id}").status() == 403
+    expect cleo.delete("{project}/team/{cleo_id}").status() == 409
+
+    remover = if is_dismissed { cleo } else { fay }
+    expect remover.delete("{project}/team/{fay_id}").status() == 204
+    expect fay.get(project).status() == 404
+  })
+}
