@@ -1,0 +1,135 @@
+// Finds the value that a line gives to a name. An old project's files come in any format, and are
+// often broken, so this knows the common ways to write a setting and parses no format in full.
+
+// A range of bytes in a line or a file.
+pub data Span { start: Int, end: Int }
+
+pub fn Span.text(self, whole: [u8]) -> [u8] { whole[@start..@end] }
+
+pub fn Span.shifted(self, offset: Int) -> Span {
+  Span { start: @start + offset, end: @end + offset }
+}
+
+pub const name_bytes =
+  ascii_set_where(c => c is 'a'..='z' | 'A'..='Z' | '0'..='9' | '_' | '.' | '-')
+
+pub const blanks = ascii_set(" \t\r")
+const quotes = ascii_set("\"'`")
+const operators = ascii_set("=:>?")
+
+// What ends a bare value in the middle of a command, a query string or a connection string.
+const delimiters = ascii_set(" \t\r;&,\"'`<)\}")
+
+// What may come before a setting that has a line to itself, even one that's commented out.
+const margin = ascii_set(" \t#;/-")
+
+// The file's lines, without their line feeds or a byte-order mark.
+pub fn each_line<E>(content: [u8], visit: fn(Span) fails E) fails E {
+  var start = if content.starts_with("\u{feff}") { 3 } else { 0 }
+  for line in content[start..].split('\n') {
+    visit(Span { start, end: start + line.size })
+    start += line.size + 1
+  }
+}
+
+pub fn is_quote_at(line: [u8], at: Int) -> Bool { line.get(at) is some(byte) and quotes.has(byte) }
+
+pub fn up_to(line: [u8], start: Int, stops: AsciiSet) -> Span {
+  Span { start, end: start + (line[start..].find_in(stops) else (line.size - start)) }
+}
+
+// What's inside the quotes that open at `at`, if they're closed.
+pub fn quoted(line: [u8], at: Int) -> Span? {
+  if not is_quote_at(line, at) { return none }
+  var end = at + 1
+  while end < line.size {
+    if line[end] == line[at] { return Span { start: at + 1, end } }
+    end += if line[end] == '\\' { 2 } else { 1 }
+  }
+
+  none
+}
+
+// A value among others, with or without quotes.
+pub fn argument(line: [u8], at: Int) -> Span? {
+  if is_quote_at(line, at) { quoted(line, at) } else { up_to(line, at, delimiters) }
+}
+
+// A value that takes the rest of its line, apart from a comment.
+pub fn rest_of_line(line: [u8], at: Int) -> Span? {
+  if is_quote_at(line, at) { return quoted(line, at) }
+  var end = at
+  for i in at..line.size {
+    if blanks.has(line[i]) and line.get(i + 1) is some('#' | ';') { break }
+    if not blanks.has(line[i]) { end = i + 1 }
+  }
+
+  Span { start: at, end: if end > at and line[end - 1] is ';' | ',' { end - 1 } else { end } }
+}
+
+// In source code, a value without quotes is an expression, so it isn't returned.
+pub fn value_of(line: [u8], name: Span, is_code: Bool) -> Span? {
+  is_quoted_name = is_quote_at(line, name.start - 1) and is_quote_at(line, name.end)
+  name_end = if is_quoted_name { line.skip(name.end + 1, "]") } else { name.end }
+  operator_start = line.skip(name_end, blanks)
+  operator_end = end_of_operator(line, operator_start)
+  at = line.skip(operator_end, blanks)
+  operator = line[operator_start..operator_end]
+
+  // <password>…</password>, or <entry key="password">…</entry>
+  if operator == ">" and (is_quoted_name or line.get(name.start - 1) == '<') {
+    return Span { start: at, end: at + up_to(line, at, "<").text(line).trim_end().size }
+  }
+
+  if operator.is_empty() {
+    if is_quoted_name { return value_beside(line, name, at) }
+    return if at > name.end { value_after_space(line, name, at, is_code) } else { none }
+  }
+
+  if is_quote_at(line, at) { return quoted(line, at) }
+  if operator != "=" and operator != ":" and operator != ":=" and operator != "?=" { return none }
+  is_in_string =
+    line.get(name.start - 1) is some(';' | '&' | '?' | '"' | '\'') and not is_quoted_name
+  is_tight = at == name.end + 1
+  if is_code and not (is_in_string and is_tight) { return none }
+  if not begins_line(line, name) { return argument(line, at) }
+
+  // In a shell, a command may follow NAME=value.
+  rest_of_line(if is_tight { line[..up_to(line, at, blanks).end] } else { line }, at)
+}
+
+// An operator such as => has a space or a quote after it. Otherwise its tail begins the value.
+fn end_of_operator(line: [u8], start: Int) -> Int {
+  end = line.skip(start, operators)
+  if is_quote_at(line, end) or line.get(end) == ' ' { end } else { min(end, start + 1) }
+}
+
+fn begins_line(line: [u8], name: Span) -> Bool {
+  before = line[..name.start]
+  lead = before[before.skip(0, margin)..].trim_end()
+  ["", "export", "set", "env", "arg"].any(word => lead.equals_no_case_ascii(word))
+}
+
+// define('PASSWORD', '…'), or <add key="Password" value="…"/>
+fn value_beside(line: [u8], name: Span, at: Int) -> Span? {
+  if line[at..].starts_with("value=") { return quoted(line, at + "value=".size) }
+  is_first_argument = line[..name.start - 1].trim_end().ends_with("(") and line.get(at) == ','
+  if is_first_argument { quoted(line, line.skip(at + 1, blanks)) } else { none }
+}
+
+// `--password …`, `PASSWORD '…'`, `requirepass …` or a line of .netrc, but not a sentence.
+fn value_after_space(line: [u8], name: Span, at: Int, is_code: Bool) -> Span? {
+  if is_quote_at(line, at) { return quoted(line, at) }
+  if is_code or line.get(at) == '-' { return none }
+  if name.text(line).starts_with("--") { return argument(line, at) }
+  if name.text(line).ends_with("_pass") { return none }  // nginx's proxy_pass and its like
+  word = up_to(line, at, blanks)
+  is_directive = begins_line(line, name)
+    and line[line.skip(0, blanks)].is_letter()
+    and line.skip(word.end, blanks) == line.size
+  if is_directive or line.starts_with("machine ") {
+    rest_of_line(line[..word.end], at)
+  } else {
+    none
+  }
+}
