@@ -81,6 +81,12 @@ pub fn value_of(line: [u8], name: Span, is_code: Bool) -> Span? {
     return Span { start: at, end: at + up_to(line, at, "<").text(line).trim_end().size }
   }
 
+  // A default, as in ${PASSWORD:-…}
+  if operator == ":" and line[..name.start].ends_with(`${`) {
+    if line.get(at) is some('?' | '+') { return none }
+    return argument(line, if line.get(at) is some('-' | '=') { at + 1 } else { at })
+  }
+
   if operator.is_empty() {
     if is_quoted_name { return value_beside(line, name, at) }
     return if at > name.end { value_after_space(line, name, at, is_code) } else { none }

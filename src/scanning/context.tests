@@ -1,0 +1,56 @@
+fn values_in(line: Str, is_code: Bool = false) -> List<Text> {
+  secrets_in(line, is_code).map(span => span.text(line).utf8_lossy())
+}
+
+test "a weak password is found by where it stands" {
+  line = each(
+    "DB_PASSWORD=tulip7",
+    `DB_PASSWORD=${DB_PASSWORD:-tulip7}`,
+    "DATABASE_URL=postgres://app:tulip7@db:5432/shop",
+    "redis://:tulip7@cache",
+    "API_TOKEN=https://app:tulip7@example.com",
+    "mysqldump -u root -ptulip7 shop",
+    "sshpass -p 'tulip7' ssh -p 2222 example.com",
+    "curl -u admin:tulip7 https://example.com",
+    `curl -H "Authorization: Bearer tulip7"`,
+    "CREATE USER app IDENTIFIED BY 'tulip7';",
+  )
+  expect values_in(line) == ["tulip7"]
+}
+
+expect values_in(`{"password":"tulip7","user":"app","token":"daisy8"}`) == ["tulip7", "daisy8"]
+expect values_in("password = os.getenv('DB_PASSWORD', 'tulip7')", is_code: true) == ["tulip7"]
+expect values_in("ftp://ann@example.com:[REDACTED]@example.com/a@b") == ["[REDACTED]"]
+expect values_in("PASSWORD=$ecret99") == ["$ecret99"]
+expect values_in("PASSWORD='$ecret'") == ["$ecret"]
+
+test "references and blanks aren't secrets" {
+  value = each(
+    "",
+    `""`,
+    "null",
+    "$DB_PASS",
+    `"${DB_PASS}"`,
+    `{{ vault_password }}`,
+    "<your password>",
+    "%DB_PASS%",
+    "xxxxxx",
+    "/run/secrets/db",
+  )
+  expect values_in("password: {value}").is_empty()
+}
+
+expect values_in("url: https://example.com:8443/a@b").is_empty()
+
+test "any line gives spans that are inside it, in order" (pieces: List<u8>, is_code: Bool) {
+  parts = [
+    "token", "--pw", "=", ":", " ", "'", "\"", "\\", "://", "@", "mysql", "-p", "<", ">", "(", ",",
+    "é", "#",
+  ]
+  line = pieces.map(piece => parts[Int(piece) % parts.size]).join("")
+  var last_end = 0
+  for span in secrets_in(line, is_code) {
+    expect last_end <= span.start < span.end <= line.size
+    last_end = span.end
+  }
+}
