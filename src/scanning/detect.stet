@@ -1,0 +1,91 @@
+// Picks out the likely secrets in one file.
+import ./context
+import ./names
+import ./randomness
+import ./syntax { Span, blanks }
+
+// Why a value was taken for a secret.
+pub type Reason = context | randomness | private_key
+pub data Finding { span: Span, reason: Reason }
+
+pub fn findings_in(path: Str, content: [u8]) -> List<Finding> {
+  is_code = context.is_source_code(path)
+  var findings = List<Finding>(), is_in_block = List.filled(content.size, false)
+  for block in pem_blocks(content) {
+    for at in block.body.start..block.body.end { is_in_block[at] = true }
+    if block.is_private and middle_line(content, block.body) is some(span) {
+      findings.push(Finding { span, reason: :private_key })
+    }
+  }
+
+  var previous = Span { start: 0, end: 0 }
+  syntax.each_line(content, place => {
+    line = place.text(content)
+    var named = context.secrets_in(line, is_code)
+    if continued_value(previous.text(content), line) is some(span) { named.push(span) }
+    for span in named {
+      findings.push(Finding { span: span.shifted(place.start), reason: :context })
+    }
+
+    for span in randomness.secrets_in(line) {
+      if is_in_block[place.start + span.end - 1] or is_in_block[place.start + span.start] {
+        continue
+      }
+
+      findings.push(Finding { span: span.shifted(place.start), reason: :randomness })
+    }
+
+    previous = place
+  })
+
+  findings
+}
+
+// A value whose name is on the line above, as after YAML's `password: |` or `- name: PASSWORD`.
+fn continued_value(previous: [u8], line: [u8]) -> Span? {
+  (key, rest) = previous.cut(':')
+  above = (try rest).trim()
+  start = line.skip(0, blanks)
+  at = if ["|", "|-", ">", ">-"].any(mark => above == mark) and names.is_secret_name(key) {
+    start
+  } else if key.ends_with("name")
+      and line[start..].starts_with("value:")
+      and names.is_secret_name(above) {
+    line.skip(start + "value:".size, blanks)
+  } else {
+    return none
+  }
+
+  value = try syntax.rest_of_line(line, at)
+  if context.is_placeholder(line, value) { none } else { value }
+}
+
+// A certificate or a key, between its BEGIN and END lines.
+data PemBlock { body: Span, is_private: Bool }
+
+fn pem_blocks(content: [u8]) -> List<PemBlock> {
+  var blocks = List<PemBlock>(), at = 0
+  while content[at..].find_bytes("-----BEGIN ") is some(offset) {
+    label_start = at + offset + "-----BEGIN ".size
+    start = label_start + (content[label_start..].find_bytes("-----") else break) + "-----".size
+    at = start + (content[start..].find_bytes("-----") else break)
+    if not content[at..].starts_with("-----END ") { continue }
+    is_private = content[label_start..start].contains("PRIVATE")
+      or content[label_start..start].contains("Static key")
+    blocks.push(PemBlock { body: Span { start, end: at }, is_private })
+  }
+
+  blocks
+}
+
+const base64_bytes = ascii_set_where(c => c is 'a'..='z' | 'A'..='Z' | '0'..='9' | '+' | '/' | '=')
+const min_key_line = 32
+
+// A key is known by its middle line, which stays the same however a copy is indented or escaped.
+// Its first line wouldn't do, since different keys may share that.
+fn middle_line(content: [u8], body: Span) -> Span? {
+  lines = randomness.runs_of(body.text(content), base64_bytes, min_key_line)
+  middle = (try lines.get(lines.size / 2)).shifted(body.start)
+  follows_escape = content[middle.start - 1] == '\\'  // The n of \n isn't part of it.
+  if follows_escape { Span { ..middle, start: middle.start + 1 } } else { middle }
+}
