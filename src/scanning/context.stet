@@ -1,9 +1,7 @@
 // Finds the values in a line that are secrets because of what stands around them.
+import ../secrets { min_size }
 import ./names
 import ./syntax { Span, blanks, name_bytes }
-
-// A shorter value would turn up by chance in nearly any text.
-const min_size = 4
 
 const code_extensions: List<Text> = [
   ".c", ".cpp", ".cs", ".go", ".java", ".js", ".jsx", ".kt", ".mjs", ".php", ".pl", ".py", ".rb",

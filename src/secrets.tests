@@ -1,0 +1,20 @@
+import json
+
+fn knowing(values: [Str]) -> Secrets {
+  var secrets = Secrets()
+  for value in values { secrets.add(value) }
+  secrets
+}
+
+expect knowing(["tulip7", "tulip", "tulip7"]).count() == 2
+expect knowing(["tulip7", "daisy8", "tulip"]).beginning("tulip77") == [0, 2]
+expect knowing(["tulip7"]).redact("old/tulip7/é/tulip7.env").text == "old/***/é/***.env"
+expect json.encode(knowing(["tulip7"]).redact("a tulip7")) == `"a ***"`
+
+test "overlapping values are hidden together" {
+  expect knowing(["abcdef", "defghi"]).redact("<abcdefghi>").text == "<***>"
+}
+
+test "a mask never completes another secret" {
+  expect knowing(["tulip7", "a***b"]).redact("atulip7b").text == "***"
+}
