@@ -20,6 +20,8 @@ pub fn Secrets.new() -> Secrets { Secrets {} }
 
 pub fn Secrets.count(self) -> Int { @values.size }
 
+pub fn Secrets.size_of(self, index: Int) -> Int { @values[index].size }
+
 pub fn Secrets.total_bytes(self) -> Int { @values.sum(value => value.size) }
 
 // Does nothing if the value is known already.

@@ -1,0 +1,102 @@
+// Scans a snapshot. It learns the new values first, and then looks for every copy of every value
+// that the project has ever had, even where nothing marks that copy as a secret.
+import error
+import ../secrets { Secrets }
+import ./detect { Finding, Reason }
+import ./excerpt
+import ./syntax { Span }
+
+const max_values = 5_000
+const max_value_bytes = 1 << 20  // for all of a project's values together
+pub const max_copies = 20_000
+
+// A shorter value doesn't count as part of a longer word, so "test" isn't found in "latest".
+const min_size_inside_word = 8
+
+pub data File { path: Text, content: Text }
+pub data Sighting { line: Int, excerpt: Text }
+
+// The copies of one value, by the path of their file.
+pub type Copies = Map<Text, List<Sighting>>
+
+pub data Scan {
+  secrets: Secrets,           // The values that were known, and then the new ones.
+  new_reasons: List<Reason>,  // One for each new value.
+  copies: List<Copies>,       // One for each value.
+}
+
+pub fn run(take known: Secrets, files: [File]) -> Scan {
+  var scan = Scan { secrets: known, new_reasons: [], copies: [] }
+  findings = files.map(file => detect.findings_in(file.path, file.content))
+
+  // Context goes first, since it says exactly where a value ends. A random word that's mostly a
+  // known value, such as -pVALUE, is then a copy of that and not a new one.
+  for at, file in files {
+    for found in findings[at] {
+      if found.reason is not :randomness { scan.learn(file, found) }
+    }
+  }
+
+  for at, file in files {
+    random_words = findings[at].filter(found => found.reason is :randomness)
+    if random_words.is_empty() { continue }
+    is_secret = secret_bytes(scan.secrets, file.content)
+    for found in random_words {
+      bytes = is_secret[found.span.start..found.span.end]
+      if bytes.count(is_known => is_known) * 2 <= bytes.size { scan.learn(file, found) }
+    }
+  }
+
+  scan.copies = List.filled(scan.secrets.count(), Map())
+  var room = max_copies
+  for at, file in files { scan.add_copies(file, findings[at], edit room) }
+  scan
+}
+
+pub fn too_many() -> error.Error {
+  error.new(422, "The project would have too many secrets or copies.", code: "too_many_secrets")
+}
+
+fn Scan.learn(edit self, file: File, found: Finding) {
+  count = @secrets.count()
+  @secrets.add(found.span.text(file.content).utf8() else panic("ASCII marks a value's ends"))
+  if @secrets.count() == count { return }
+  if @secrets.count() > max_values or @secrets.total_bytes() > max_value_bytes { fail too_many() }
+  @new_reasons.push(found.reason)
+}
+
+fn secret_bytes(known: Secrets, content: [u8]) -> List<Bool> {
+  var is_secret = List<Bool>(), end = 0
+  for at in 0..content.size {
+    for value in known.beginning(content[at..]) { end = max(end, at + known.size_of(value)) }
+    is_secret.push(at < end)
+  }
+
+  is_secret
+}
+
+fn Scan.add_copies(edit self, file: File, findings: [Finding], edit room: Int) {
+  content = file.content.bytes
+  is_secret = secret_bytes(@secrets, content)
+  detected = Set.of(findings.map(found => found.span))
+  var line = 1
+  for at, byte in content {
+    if byte == '\n' { line += 1 }
+    if not is_secret[at] { continue }
+    for value in @secrets.beginning(content[at..]) {
+      span = Span { start: at, end: at + @secrets.size_of(value) }
+      if is_coincidence(content, span) and not detected.has(span) { continue }
+      if room == 0 { fail too_many() }
+      room -= 1
+      sighting = Sighting { line, excerpt: excerpt.around(content, is_secret, span) }
+      @copies[value].get_or_insert(file.path, []).push(sighting)
+    }
+  }
+}
+
+fn is_coincidence(content: [u8], span: Span) -> Bool {
+  span.end - span.start < min_size_inside_word
+    and [span.start - 1, span.end].any(
+      at => content.get(at) is some(byte) and (byte.is_letter() or byte.is_digit())
+    )
+}

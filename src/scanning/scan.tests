@@ -1,0 +1,80 @@
+// The files are named "0", "1" and so on.
+fn scan_of(contents: [Str], take known: Secrets = Secrets()) -> Scan {
+  run(known, List.filled_by(contents.size, at => File { path: "{at}", content: contents[at] }))
+}
+
+fn excerpt_of(content: Str) -> Text { scan_of([content]).copies[0].values()[0][0].excerpt }
+
+test "identical values are grouped, even where nothing marks a copy as secret" {
+  scan = scan_of(["#!/bin/sh\n./login tulip7", "PASSWORD=tulip7\nTOKEN=Tulip7\nOLD_PW=tulip7"])
+  expect scan.new_reasons == [:context, :context]
+  expect scan.copies[0].map((path, copies) => (copy path, copies.map(each => each.line)))
+    == [("0", [2]), ("1", [1, 3])]
+}
+
+test "a value from an earlier snapshot is found anywhere" {
+  first = scan_of(["PASSWORD=tulip777"])
+  leftover = scan_of([each("# was tulip777", "xtulip777x")], first.secrets)
+  expect leftover.new_reasons.is_empty() and leftover.copies[0].size == 1
+  expect scan_of(["nothing"], first.secrets).copies[0].is_empty()
+}
+
+test "a short value inside another word isn't a copy, unless its context says so" {
+  expect scan_of(["PASSWORD=test", "image: app:latest", "mysql -ptest"]).copies[0].keys()
+    == ["0", "2"]
+}
+
+test "a random value is one credential, whatever touches it" {
+  key = "q7Zp2LmX9vRt4KbW8nYc"
+  expect scan_of(["run -k{key}!x", "TOKEN={key}!x"]).new_reasons == [:context]
+  expect scan_of(["run {key}", "PASSWORD=Zp2L"]).new_reasons == [:context, :randomness]
+}
+
+expect excerpt_of("a\n  DB_PASSWORD=tulip7\r\nb") == "DB_PASSWORD=***"
+expect excerpt_of("url: postgres://app:tulip7@db/shop") == "url: postgres://app:***@…/…"
+expect excerpt_of("define('DB_PASSWORD', 'a b;c=d');") == "…('DB_PASSWORD', '***');"
+
+expect excerpt_of("PIN=sunshine TOKEN=tulip7 PW=daisy8 # was: poppy")
+  == "PIN=… TOKEN=*** …=*** # …: …"
+
+test "a snapshot with too many copies is refused, and not cut short" {
+  expect scan_of(["pw=tulip7\n".repeat(20_000)]).copies[0].values()[0].size == 20_000
+  expect scan_of(["pw=tulip7\n".repeat(20_001)]) fails error.Error { status: 422, .. }
+}
+
+test "whatever a file holds, each new value has a copy, and no excerpt shows it" (
+  pieces: List<u8>,
+) {
+  parts = [
+    "token",
+    "pw=",
+    "pw: ",
+    "name: pw\nvalue:",
+    "tulip7",
+    "é",
+    "\u{feff}",
+    "\n",
+    "\r",
+    " ",
+    "'",
+    "\"",
+    "\\",
+    "a://b:",
+    "@",
+    "<",
+    ">",
+    "q7Zp2LmX9vRt4KbW8nYc",
+    "-----BEGIN PRIVATE KEY-----",
+    "-----END ",
+    ".",
+  ]
+  content = pieces.map(piece => parts[Int(piece) % parts.size]).join("")
+  for copies in scan_of([content]).copies {
+    expect copies.get("0") is some(sightings)
+      and sightings.all(
+        each => each.excerpt.contains("***")
+          and not each.excerpt.contains("tulip7")
+          and not each.excerpt.contains("q7Zp")
+      )
+  }
+}
