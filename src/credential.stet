@@ -1,0 +1,136 @@
+// One credential's history and replacement checklist. Its value isn't here, but in `Secrets`.
+import time { Date }
+import ./scanning/detect { Reason }
+import ./scanning/scan { Copies, Sighting }
+
+// Names a snapshot. They're numbered from 1, in the order they were taken.
+pub data Stamp { number: Int, taken_on: Date }
+
+// A run of snapshots in which one file held the value. The value arrived at some time after the
+// snapshot `absent_before`, and left at some time before `gone_in`.
+pub data Stay {
+  path: Text,
+  absent_before: Stamp?,      // None if it was there in the first snapshot.
+  gone_in: Stamp? = none,     // None if it's there in the latest.
+  sightings: List<Sighting>,  // As they were when it was last seen.
+}
+
+pub fn Stay.is_current(self) -> Bool { @gone_in is none }
+
+pub type Step = issue | deploy | revoke
+pub data Confirmation { by: Text, at: Moment }
+
+// The steps that a person confirms. Only a snapshot can show that the copies were removed.
+pub data Checklist {
+  issue: Confirmation? = none,
+  deploy: Confirmation? = none,
+  revoke: Confirmation? = none,
+}
+
+pub fn Checklist.get(self, step: Step) -> Confirmation? {
+  match step {
+    :issue => @issue
+    :deploy => @deploy
+    :revoke => @revoke
+  }
+}
+
+pub fn Checklist.set(edit self, step: Step, take confirmation: Confirmation?) {
+  claim every other: Step {
+    @get(other) == if other == step { old confirmation } else { (old self).get(other) }
+  }
+
+  claim if step is not :revoke { @revoke == old @revoke }
+
+  match step {
+    :issue => @issue = confirmation
+    :deploy => @deploy = confirmation
+    :revoke => @revoke = confirmation
+  }
+}
+
+pub data Credential {
+  reason: Reason,
+  stays: List<Stay> = [],
+  checklist: Checklist = Checklist {},
+  returned_in: Stamp? = none,  // The last snapshot to have it after one that didn't.
+}
+
+pub fn Credential.is_present(self) -> Bool { @stays.any(stay => stay.is_current()) }
+
+// This is never stored, so it can't be out of date.
+pub fn Credential.is_closed(self) -> Bool {
+  claim result
+    == (@checklist.revoke is not none and every stay in @stays { stay.gone_in is not none })
+
+  @checklist.revoke is not none and not @is_present()
+}
+
+// A leftover is still in a file, though it's been replaced, revoked or removed from another.
+pub type Presence = present | leftover | returned | absent
+
+pub fn Credential.presence(self) -> Presence {
+  if not @is_present() { return :absent }
+  if @returned_in is not none { return :returned }
+  is_retired = @checklist.deploy is not none or @checklist.revoke is not none
+  if is_retired or @stays.any(stay => not stay.is_current()) { :leftover } else { :present }
+}
+
+pub fn Credential.file_count(self) -> Int { Set.of(@stays.map(stay => copy stay.path)).size }
+
+// Every earlier stay is still on record, and has changed only if this snapshot ended it.
+pub spec fn keeps_stays(earlier: [Stay], later: [Stay], snapshot: Stamp) -> Bool {
+  earlier.size <= later.size and every i in 0..earlier.size {
+    later[i].path == earlier[i].path
+      and later[i].absent_before == earlier[i].absent_before
+      and (later[i].gone_in == earlier[i].gone_in
+        or (earlier[i].gone_in is none and later[i].gone_in == snapshot))
+  }
+}
+
+// Takes in the copies that a new snapshot has, which may be none.
+pub fn Credential.observe(edit self, copies: Copies, snapshot: Stamp, previous: Stamp?) {
+  claim keeps_stays(old @stays, @stays, snapshot)
+  claim every path, _ in copies {
+    any stay in @stays { stay.path == path and stay.gone_in is none }
+  }
+
+  claim every stay in @stays {
+    if stay.gone_in is none { copies.has(stay.path) }
+  }
+
+  claim @is_closed() == (copies.is_empty() and old @checklist.revoke is not none)
+
+  // What brought the value back may have brought its account back too.
+  if not @stays.is_empty() and not @is_present() and not copies.is_empty() {
+    @returned_in = snapshot
+    @checklist = Checklist {}
+  }
+
+  var continuing = Set<Text>()
+  for at, edit stay in @stays {
+    invariant every path in continuing {
+      any i in 0..at { @stays[i].path == path and @stays[i].gone_in is none }
+    }
+
+    if not stay.is_current() { continue }
+    if copies.get(stay.path) is some(sightings) {
+      stay.sightings = sightings
+      continuing.add(stay.path)
+    } else {
+      stay.gone_in = snapshot
+    }
+  }
+
+  for path, sightings in copies {
+    invariant every file, _ in copies {
+      if continuing.has(file) or not _rest.has(file) {
+        any stay in @stays { stay.path == file and stay.gone_in is none }
+      }
+    }
+
+    if not continuing.has(path) {
+      @stays.push(Stay { path, absent_before: previous, sightings })
+    }
+  }
+}
