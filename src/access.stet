@@ -32,6 +32,8 @@ pub fn writer_for(state: State, tx: Tx, project: Str) -> Viewer {
   admit(state, tx.user_id, project)
 }
 
+pub fn Viewer.project(self) -> Str { @reader.owner }
+
 pub fn Viewer.open<T: Copy + Owned>(self, stored: Private<T>) -> T {
   stored.read(@reader) else panic("a row under a project's key belongs to that project")
 }

@@ -13,7 +13,9 @@ import server/saved_state
 import ./access
 import ./accounts
 import ./projects
+import ./snapshots
 import ./state { database }
+import ./vault
 
 // With the claims in access.stet, this says that a project's rows are opened only for its team.
 claim never uses private_rows.read_as except [access.viewer_for, access.writer_for]
@@ -21,6 +23,7 @@ claim never uses private_rows.read_as except [access.viewer_for, access.writer_f
 fn add_routes(edit router: http.Router<Text>) {
   accounts.add_routes(edit router)
   projects.add_routes(edit router)
+  snapshots.add_routes(edit router)
   router.health("/healthz", () => true)
 }
 
@@ -38,6 +41,7 @@ pub fn main() {
 
   // Check the settings first, since opening the data may upgrade it, and that can't be undone.
   http_config.validate(host)
+  vault.check_key()
   with saved_state.Store = database.open() {
     // Up to four cores serve requests. They share what's provided above, and each has its own
     // copy of anything that's created inside this call (`stet doc SERVICE.cores`).

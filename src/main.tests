@@ -3,7 +3,7 @@ import json
 import server/access_test { Customer }
 import server/request_search
 import server/scenarios { day, kill, start, stored_rows, wait }
-import ./scenes { add_project, sign_up, with_server }
+import ./scenes { add_project, send, sign_up, with_server }
 
 test "a project is saved once for each idempotency key, and survives a crash" with scenarios {
   with_server(() => {
@@ -23,6 +23,8 @@ fn set_up_customer(name: Str) -> Customer {
   _ = client.post("{project}/team", json.object().put("name", "{name}-freelancer").finish())
   spare_id =
     client.post("{project}/team", json.object().put("name", "{name}-spare").finish()).text_at("id")
+  _ = send(freelancer, project, [("{name}/.env", "PW=tulip7\nTOKEN=daisy8")])
+  _ = send(freelancer, project, [("{name}/.env", "PW=tulip7")])
   Customer {
     people: [client, freelancer],
     leavers: [(spare, client.new_request("DELETE", "{project}/team/{spare_id}", ""))],

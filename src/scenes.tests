@@ -1,9 +1,11 @@
 // Helpers for the tests that run the real server on a simulated network, disk and clock.
 import json
-import server/scenarios { TestClient, anonymous, as_user }
+import server/scenarios { Reply, TestClient, anonymous, as_user }
 import ./main
 
-pub fn with_server(scene: fn()) { scenarios.run(main.main, scene) }
+pub fn with_server(scene: fn()) {
+  scenarios.run(main.main, settings: ["REGISTER_KEY={"k".repeat(32)}"], scene)
+}
 
 pub fn sign_up(name: Str) -> TestClient {
   as_user(name).with_login(anonymous().post("/join", "name={name}&password={name}+password", :form))
@@ -20,4 +22,20 @@ pub fn set_up_team() -> (TestClient, TestClient, Text) {
   project = add_project(cleo)
   expect cleo.post("{project}/team", `{"name":"fay"}`).status() == 201
   (cleo, fay, project)
+}
+
+data File is json.Json { path: Text, content: Text }
+
+// Sends a snapshot of these paths and contents. A scene begins on 2027-03-01.
+pub fn send(
+  sender: TestClient,
+  project: Str,
+  files: [(Str, Str)],
+  taken_on: Str = "2027-03-01",
+) -> Reply {
+  listed = files.map(((path, content)) => File { path, content })
+  sender.post(
+    "{project}/snapshots",
+    json.object().put("taken_on", taken_on).put("files", listed).finish(),
+  )
 }

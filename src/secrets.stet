@@ -18,6 +18,9 @@ pub type Secrets {
 
 pub fn Secrets.new() -> Secrets { Secrets {} }
 
+// package.stet lets only the vault call this.
+pub fn Secrets.expose(self) -> [Text] { @values }
+
 pub fn Secrets.count(self) -> Int { @values.size }
 
 pub fn Secrets.size_of(self, index: Int) -> Int { @values[index].size }

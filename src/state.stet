@@ -1,13 +1,30 @@
 // The stored data, and the rules that every change to it has to pass.
+import time { Date }
 import server/private_rows { Private }
 import server/saved_state { Tx }
 import server/store
+import ./credential { Credential, Presence }
 
 const max_projects_per_client = 10
 const max_team_size = 50
 
 pub type Role = client | freelancer
 pub data Project { name: Text }
+
+pub data Vault { sealed: Text }
+pub data Snapshot { taken_on: Date, received_at: Moment, file_count: Int, tally: Tally }
+
+// How a snapshot left the project's credentials. The new ones are also counted as present.
+pub data Tally { new: Int, present: Int = 0, leftover: Int = 0, returned: Int = 0, absent: Int = 0 }
+
+pub fn Tally.count(edit self, presence: Presence) {
+  match presence {
+    :present => @present += 1
+    :leftover => @leftover += 1
+    :returned => @returned += 1
+    :absent => @absent += 1
+  }
+}
 
 pub data SeatIndexes { member: store.Index<Text>, client: store.Index<Text> }
 
@@ -24,6 +41,11 @@ pub type State {
 
   // Who is on each project's team, by project and member.
   pub seats: store.Table<(Text, Text), Role, store.InMemory, SeatIndexes> = store.Table(),
+  pub vaults: store.Table<Text, Private<Vault>> = store.Table(),
+
+  // These are numbered from 1 in each project.
+  pub snapshots: store.Table<(Text, Int), Private<Snapshot>> = store.Table(),
+  pub credentials: store.Table<(Text, Int), Private<Credential>> = store.Table(),
 }
 
 pub State is store.Tables
@@ -33,8 +55,12 @@ pub const database = saved_state.Database<State>.new()
 pub fn State.role(self, project: Str, member: Str) -> Role? { @seats.get((project, member)) }
 
 pub fn State.remove_project(edit self, project: Str) {
-  State { projects: _, seats: _ } = self  // A new table won't compile until it's listed here.
+  // A new table won't compile until it's listed here.
+  State { projects: _, seats: _, vaults: _, snapshots: _, credentials: _ } = self
   @projects.remove(project)
+  @vaults.remove(project)
+  _ = @snapshots.remove_range(:under(project))
+  _ = @credentials.remove_range(:under(project))
   _ = @seats.remove_range(:under(project))
 }
 
@@ -62,7 +88,7 @@ pub State is saved_state.Stored {
 
   fn rules(before: State, after: State, edit tx: Tx) {
     // A new table won't compile until it's listed here.
-    State { projects, seats } = after
+    State { projects, seats, vaults: _, snapshots: _, credentials: _ } = after
     user = copy tx.user_id
 
     by_client = projects.all_changes(

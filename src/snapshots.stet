@@ -1,0 +1,126 @@
+// The routes for snapshots. Each is all of a project's files, which are scanned and not kept.
+import error
+import json { Json }
+import time { Date }
+import server/http { Created, Reply, Request, Response, SignedIn }
+import server/private_rows { Private }
+import server/verbs { Verbs }
+import ./access { Viewer }
+import ./credential { Credential, Stamp }
+import ./paths { ProjectPath }
+import ./scanning/scan { Scan }
+import ./state { database, Snapshot, State, Tally }
+import ./vault
+
+pub fn add_routes(edit router: http.Router<Text>) {
+  router.read("GET /projects/:project/snapshots", list)
+  router.with(http.Options { max_body: 4 << 20, cpu: 5s, sensitive: true }, group => {
+    group.write("POST /projects/:project/snapshots", submit)
+  })
+}
+
+data SnapshotView is Json {
+  number: Int,
+  taken_on: Date,
+  received_at: Moment,
+  files: Int,
+  credentials: Tally,
+}
+
+data SnapshotList is Json { snapshots: List<SnapshotView> }
+
+fn view(number: Int, snapshot: Snapshot) -> SnapshotView {
+  Snapshot { taken_on, received_at, file_count, tally } = snapshot
+  SnapshotView { number, taken_on, received_at, files: file_count, credentials: tally }
+}
+
+fn list(caller: SignedIn<Text>, request: Request, project: Str) -> SnapshotList {
+  database.read(request, state => {
+    viewer = access.viewer_for(state, caller, project)
+    rows = state.snapshots.all().under(project)
+    SnapshotList { snapshots: rows.map(row => view(row.key().1, viewer.open(row.value()))) }
+  })
+}
+
+data NewFile { path: ProjectPath, content: Text }
+data NewSnapshot is Json { files: List<NewFile>, taken_on: Date? }
+
+fn submit(caller: SignedIn<Text>, request: Request, project: Str, new: NewSnapshot) -> Response {
+  earlier = database.state()
+  known = vault.open(earlier, access.viewer_for(earlier, caller, project))
+  count = earlier.snapshots.count_under(project)
+
+  files = new.files.map(file => scan.File { path: file.path, content: file.content })
+  if Set.of(files.map(file => copy file.path)).size < files.size {
+    fail error.bad_request("Two files have the same path.")
+  }
+
+  found = request.compute(() => scan.run(known, files))
+  new_vault = if found.new_reasons.is_empty() {
+    none
+  } else {
+    some(vault.seal(project, found.secrets))
+  }
+
+  database.write(request, caller, (state, tx) => {
+    viewer = access.writer_for(state, tx, project)
+
+    // The scan didn't look for any values that a snapshot has added since.
+    if state.snapshots.count_under(project) != count {
+      fail error.conflict("Another snapshot came first. Send this one again.", code: "overtaken")
+    }
+
+    previous = state.snapshots.get((project, count))
+      .map(row => Stamp { number: count, taken_on: viewer.open(row).taken_on })
+    stamp = Stamp { number: count + 1, taken_on: new.taken_on else time.date(tx.now) }
+    check_date(stamp.taken_on, previous, time.date(tx.now))
+
+    tally = update_credentials(edit state, viewer, found, stamp, previous)
+    snapshot = Snapshot {
+      taken_on: stamp.taken_on,
+      received_at: tx.now,
+      file_count: files.size,
+      tally,
+    }
+
+    state.snapshots.insert((project, stamp.number), Private(project, snapshot))
+    if new_vault is some(sealed) { state.vaults.put(project, Private(project, sealed)) }
+    Created(view(stamp.number, snapshot)).respond()
+  })
+}
+
+fn check_date(taken_on: Date, previous: Stamp?, today: Date) {
+  if taken_on > today {
+    fail error.bad_request("taken_on can't be after today, in UTC.")
+  }
+
+  if previous is some(latest) and taken_on < latest.taken_on {
+    fail error.conflict("That's older than the latest snapshot.", code: "out_of_order")
+  }
+}
+
+// A credential's number is one more than its value's index in the project's `Secrets`.
+fn update_credentials(
+  edit state: State,
+  viewer: Viewer,
+  found: Scan,
+  stamp: Stamp,
+  previous: Stamp?,
+) -> Tally {
+  project = viewer.project()
+  old_count = found.copies.size - found.new_reasons.size
+  var tally = Tally { new: found.new_reasons.size }, copies_on_record = 0
+  for index, copies in found.copies {
+    saved = state.credentials.get((project, index + 1)).map(row => viewer.open(row))
+    var credential = saved else Credential { reason: found.new_reasons[index - old_count] }
+    credential.observe(copies, stamp, previous)
+    tally.count(credential.presence())
+    copies_on_record += credential.stays.sum(stay => stay.sightings.size)
+    if saved != credential {
+      state.credentials.put((project, index + 1), Private(project, credential))
+    }
+  }
+
+  if copies_on_record > scan.max_copies { fail scan.too_many() }
+  tally
+}

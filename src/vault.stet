@@ -1,0 +1,48 @@
+// Keeps each project's secret values encrypted, under a key that isn't stored with them. They're
+// needed to find leftovers, and to keep them out of responses.
+import error
+import json
+import keys { Key, Keys }
+import settings
+import ./access { Viewer }
+import ./secrets { Secrets }
+import ./state { State, Vault }
+
+const min_key_size = 32
+
+pub fn check_key() {
+  if not (Keys.get("REGISTER_KEY") is some(key) and keys.has_min_size(key, min_key_size)) {
+    fail settings.invalid("REGISTER_KEY", "must be at least {min_key_size} random bytes")
+  }
+}
+
+fn register_key() -> Key {
+  Keys.get("REGISTER_KEY") else panic("the key was checked at startup")
+}
+
+fn context_of(project: Str) -> keys.Message { "secrets of project {project}" }
+
+pub fn seal(project: Str, known: Secrets) -> Vault {
+  :ok(sealed) = Keys.seal(register_key(), context_of(project), json.encode(known.expose()))
+    else fail error.new(500, "a project's secrets couldn't be encrypted")
+  Vault { sealed }
+}
+
+// Fails if they can't be decrypted, since no text of the project's could then be shown safely.
+pub fn open(state: State, viewer: Viewer) -> Secrets {
+  var known = Secrets()
+  stored = state.vaults.get(viewer.project()) else return known
+  unsealed = keys.unseal(
+    register_key(),
+    context_of(viewer.project()),
+    viewer.open(stored).sealed,
+  ) catch _ {
+    fail error.new(503, "a project's secrets couldn't be decrypted just now")
+  }
+
+  plain =
+    unsealed else fail error.new(500, "REGISTER_KEY isn't the key that this data was saved with")
+  values = json.decode<List<Text>>(plain) catch _ { panic("`seal` wrote a list of texts") }
+  for value in values { known.add(value) }
+  known
+}
