@@ -13,6 +13,7 @@ import server/saved_state
 import ./access
 import ./accounts
 import ./projects
+import ./register
 import ./snapshots
 import ./state { database }
 import ./vault
@@ -24,6 +25,7 @@ fn add_routes(edit router: http.Router<Text>) {
   accounts.add_routes(edit router)
   projects.add_routes(edit router)
   snapshots.add_routes(edit router)
+  register.add_routes(edit router)
   router.health("/healthz", () => true)
 }
 

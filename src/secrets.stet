@@ -79,6 +79,23 @@ pub fn Secrets.redact(self, text: Str) -> Redacted {
   Redacted { text: if @any_in(masked) { mask } else { masked } }
 }
 
+const hint_size = 4
+const min_size_for_hint = 20
+
+// The end of a long value, as providers show it in their lists of keys. A short one shows nothing.
+pub fn Secrets.hint(self, index: Int) -> Redacted {
+  claim every value in @values { not result.text.contains(value) }
+
+  whole = @values[index]
+  @redact(
+    if whole.char_count() < min_size_for_hint {
+      mask
+    } else {
+      "{mask}{whole.last_bytes(hint_size)}"
+    }
+  )
+}
+
 // Puts one mask in place of each stretch of text that values cover, even where they overlap.
 fn Secrets.masked(self, text: Str) -> Text {
   var out = List<u8>(), hidden_until = 0

@@ -1,0 +1,55 @@
+// The routes for a project's credentials.
+import error
+import json { Json }
+import server/http { Request, SignedIn }
+import server/verbs { Verbs }
+import ./access
+import ./credential { Credential, Presence }
+import ./state { database }
+import ./vault
+import ./views { Detail, Status, Summary }
+
+pub fn add_routes(edit router: http.Router<Text>) {
+  router.read("GET /projects/:project/credentials", list)
+  router.read("GET /projects/:project/credentials/:id", show)
+}
+
+type PageSize = Int where 1 <= it <= 200
+
+data Wanted is http.Query {
+  status: Status?,
+  presence: Presence?,
+  offset: Size = 0,
+  limit: PageSize = 50,
+}
+
+fn Wanted.matches(self, credential: Credential) -> Bool {
+  (@status is none or @status == views.status_of(credential))
+    and (@presence is none or @presence == credential.presence())
+}
+
+data CredentialList is Json { credentials: List<Summary>, total: Int }
+
+fn list(caller: SignedIn<Text>, request: Request, project: Str, wanted: Wanted) -> CredentialList {
+  state = database.state()
+  viewer = access.viewer_for(state, caller, project)
+  known = vault.open(state, viewer)
+  request.compute(() => {
+    rows =
+      state.credentials.all().under(project).map(row => (row.key().1, viewer.open(row.value())))
+    matching = rows.filter(((_, credential)) => wanted.matches(credential))
+    page = matching[min(wanted.offset, matching.size)..].first_items(wanted.limit)
+    CredentialList {
+      credentials: page.map(((id, credential)) => views.summary(id, credential, known)),
+      total: matching.size,
+    }
+  })
+}
+
+fn show(caller: SignedIn<Text>, request: Request, project: Str, id: Int) -> Detail {
+  state = database.state()
+  viewer = access.viewer_for(state, caller, project)
+  credential = viewer.open(error.found(state.credentials.get((project, id))))
+  known = vault.open(state, viewer)
+  request.compute(() => views.detail(id, credential, known))
+}
