@@ -2,6 +2,7 @@
 // and tracks each one until former contractors can no longer use it.
 
 import cores
+import error
 import settings
 import system
 import server/auth
@@ -33,6 +34,18 @@ fn sign_in(request: http.SignInRequest) -> auth.SignIn<Text> {
   members.identify_caller(request, database.members())
 }
 
+// The library would repeat an unknown field's name, which may be a secret that was sent by mistake.
+fn error_response(request: http.Request, failure: error.Error) -> http.Response {
+  if failure.problems().any(problem => problem.kind is :unknown) {
+    return http.coded_errors(
+      request,
+      error.bad_request("The body has an unknown field.", code: "unknown_name"),
+    )
+  }
+
+  http.coded_errors(request, failure)
+}
+
 // HOSTS lists the names that the server answers to, and DATA is the folder for its data.
 pub fn main() {
   system.private_file_modes()  // so that this machine's other users can't read what it saves
@@ -53,7 +66,7 @@ pub fn main() {
         port,
         http_config,
         sign_in,
-        http.coded_errors,
+        error_response,
         add_routes,
         store: database.upkeep(),
       )

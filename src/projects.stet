@@ -5,7 +5,9 @@ import server/http { Created, Reply, Request, Response, SignedIn }
 import server/private_rows { Private }
 import server/verbs { Verbs }
 import ./access
+import ./secrets { Redacted }
 import ./state { database, Project, Role }
+import ./vault
 
 pub fn add_routes(edit router: http.Router<Text>) {
   router.write("POST /projects", create)
@@ -32,38 +34,38 @@ fn create(caller: SignedIn<Text>, request: Request, new: Named) -> Response {
 const page_size = 20
 
 data Cursor is http.Query { from: Text = "" }
-data ProjectSummary { id: Text, name: Text, role: Role }
+data ProjectSummary { id: Text, name: Redacted, role: Role }
 data ProjectList is Json { projects: List<ProjectSummary>, next: Text? }
 
-fn list(caller: SignedIn<Text>, request: Request, cursor: Cursor) -> ProjectList {
-  database.read(request, state => {
-    seats = state.seats.all_with_key(it => it.member, caller.id)
-    page = seats.page(cursor.from, page_size, ((id, _), role) => {
-      viewer = access.viewer_for(state, caller, id)
-      some(ProjectSummary { id, name: viewer.open(error.found(state.projects.get(id))).name, role })
-    })
-
-    ProjectList { projects: page.items, next: page.next }
+fn list(caller: SignedIn<Text>, cursor: Cursor) -> ProjectList {
+  state = database.state()
+  seats = state.seats.all_with_key(it => it.member, caller.id)
+  page = seats.page(cursor.from, page_size, ((id, _), _) => some(copy id))
+  projects = page.items.map(id => {
+    viewer = access.viewer_for(state, caller, id)
+    Project { name } = viewer.open(error.found(state.projects.get(id)))
+    ProjectSummary { id, name: vault.open(state, viewer).redact(name), role: viewer.role }
   })
+
+  ProjectList { projects, next: page.next }
 }
 
-data Teammate { id: Text, name: Text, role: Role }
-data ProjectView is Json { id: Text, name: Text, team: List<Teammate> }
+data Teammate { id: Text, name: Redacted, role: Role }
+data ProjectView is Json { id: Text, name: Redacted, team: List<Teammate> }
 
 fn show(caller: SignedIn<Text>, project: Str) -> ProjectView {
   state = database.state()
   viewer = access.viewer_for(state, caller, project)
+  known = vault.open(state, viewer)
   members = database.members()
-  team = state.seats.all().under(project).to_list().filter_map((((_, id), role)) => {
+  seats = state.seats.all().under(project).to_list()
+  team = seats.filter_map((((_, id), role)) => {
     member = try members.get(id)  // A deleted account's seat is removed a moment later.
-    Teammate { id, name: member.name, role }
+    Teammate { id, name: known.redact(member.name), role }
   })
 
-  ProjectView {
-    id: project,
-    name: viewer.open(error.found(state.projects.get(project))).name,
-    team,
-  }
+  Project { name } = viewer.open(error.found(state.projects.get(project)))
+  ProjectView { id: project, name: known.redact(name), team }
 }
 
 fn delete(caller: SignedIn<Text>, request: Request, project: Str) -> Response {
