@@ -1,4 +1,5 @@
 // One credential's history and replacement checklist. Its value isn't here, but in `Secrets`.
+import json { Json }
 import time { Date }
 import ./scanning/detect { Reason }
 import ./scanning/scan { Copies, Sighting }
@@ -18,6 +19,8 @@ pub data Stay {
 pub fn Stay.is_current(self) -> Bool { @gone_in is none }
 
 pub type Step = issue | deploy | revoke
+pub Step is Json
+
 pub data Confirmation { by: Text, at: Moment }
 
 // The steps that a person confirms. Only a snapshot can show that the copies were removed.

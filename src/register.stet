@@ -1,10 +1,11 @@
 // The routes for a project's credentials.
 import error
 import json { Json }
-import server/http { Request, SignedIn }
+import server/http { Request, Response, SignedIn }
+import server/private_rows { Private }
 import server/verbs { Verbs }
 import ./access
-import ./credential { Credential, Presence }
+import ./credential { Confirmation, Credential, Presence, Step }
 import ./state { database }
 import ./vault
 import ./views { Detail, Status, Summary }
@@ -12,6 +13,7 @@ import ./views { Detail, Status, Summary }
 pub fn add_routes(edit router: http.Router<Text>) {
   router.read("GET /projects/:project/credentials", list)
   router.read("GET /projects/:project/credentials/:id", show)
+  router.write("PUT /projects/:project/credentials/:id/checklist/:step", mark_step)
 }
 
 type PageSize = Int where 1 <= it <= 200
@@ -52,4 +54,29 @@ fn show(caller: SignedIn<Text>, request: Request, project: Str, id: Int) -> Deta
   credential = viewer.open(error.found(state.credentials.get((project, id))))
   known = vault.open(state, viewer)
   request.compute(() => views.detail(id, credential, known))
+}
+
+data Mark is Json { done: Bool }
+data Marked is Json { status: Status, presence: Presence }
+
+fn mark_step(
+  caller: SignedIn<Text>,
+  request: Request,
+  project: Str,
+  id: Int,
+  step: Step,
+  mark: Mark,
+) -> Response {
+  database.write(request, caller, (state, tx) => {
+    viewer = access.writer_for(state, tx, project)
+    var credential = viewer.open(error.found(state.credentials.get((project, id))))
+    member = error.found(tx.members.get(tx.user_id))
+    confirmation = credential.checklist.get(step) else Confirmation { by: member.name, at: tx.now }
+    credential.checklist.set(step, if mark.done { confirmation } else { none })
+    state.credentials.put((project, id), Private(project, credential))
+    http.json_of(200, Marked {
+      status: views.status_of(credential),
+      presence: credential.presence(),
+    })
+  })
 }

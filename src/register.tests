@@ -1,5 +1,6 @@
+import tasks
 import server/scenarios { kill, start }
-import ./scenes { send, set_up_team, with_server }
+import ./scenes { mark, send, set_up_team, with_server }
 
 test "a credential shows where its copies are and were" with scenarios {
   with_server(() => {
@@ -33,5 +34,61 @@ test "with the wrong key, nothing is shown and no leftover is taken to be gone" 
     start(["REGISTER_KEY={"x".repeat(32)}"])
     expect fay.get("{project}/credentials").status() == 500
     expect send(fay, project, [("run.sh", "login tulip7")]).status() == 500
+  })
+}
+
+test "a credential closes once it's revoked and gone, and reopens if it returns" with scenarios {
+  with_server(() => {
+    (cleo, fay, project) = set_up_team()
+    first = "{project}/credentials/1"
+    _ = send(fay, project, [(".env", "PW=tulip7"), ("run.sh", "login tulip7")])
+    for step in Step.all {
+      expect mark(fay, first, step.name).text_at("status") == "open"
+    }
+
+    _ = mark(cleo, first, "revoke")
+    expect cleo.get(first).text_at("checklist.steps.2.by") == "fay"
+
+    _ = send(fay, project, [("run.sh", "login tulip7")])
+    expect cleo.get(first).text_at("status") == "open"
+    expect cleo.get(first).json_at("checklist.remove_from")
+      == `[{"path":".env","done":true},{"path":"run.sh","done":false}]`
+
+    _ = send(fay, project, [("run.sh", "login")])
+    expect cleo.get("{project}/credentials?status=closed").int_at("total") == 1
+
+    _ = send(fay, project, [("backup/run.sh", "login tulip7")])
+    expect cleo.get("{project}/credentials?status=open&presence=returned").int_at("total") == 1
+  })
+}
+
+test "a confirmation can be taken back, and a removal can't be ticked by hand" with scenarios {
+  with_server(() => {
+    (_, fay, project) = set_up_team()
+    first = "{project}/credentials/1"
+    _ = send(fay, project, [(".env", "PW=tulip7")])
+    expect mark(fay, first, "remove").status() == 404
+    _ = send(fay, project, [])
+    expect fay.get(first).text_at("status") == "open"
+    expect mark(fay, first, "revoke").text_at("status") == "closed"
+    expect mark(fay, first, "revoke", done: false).text_at("status") == "open"
+  })
+}
+
+test "steps that are confirmed during a snapshot are all kept" with scenarios {
+  with_server(() => {
+    (cleo, fay, project) = set_up_team()
+    first = "{project}/credentials/1"
+    _ = send(fay, project, [(".env", "PW=tulip7")])
+    _ = simulate(
+      only: [],
+      () => tasks.all(
+        () => send(fay, project, []),
+        () => mark(cleo, first, "revoke"),
+        () => mark(fay, first, "issue"),
+      ),
+    )
+    shown = fay.get(first)
+    expect shown.text_at("status") == "closed" and shown.text_at("checklist.steps.0.by") == "fay"
   })
 }

@@ -39,3 +39,7 @@ pub fn send(
     json.object().put("taken_on", taken_on).put("files", listed).finish(),
   )
 }
+
+pub fn mark(member: TestClient, credential: Str, step: Str, done: Bool = true) -> Reply {
+  member.put("{credential}/checklist/{step}", json.object().put("done", done).finish())
+}

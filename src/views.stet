@@ -1,7 +1,7 @@
 // How a credential is shown. Any text that came from a person or a file is `Redacted`.
 import format
 import json { Json }
-import ./credential { Credential, Presence, Stamp, Stay }
+import ./credential { Credential, Presence, Stamp, Stay, Step }
 import ./scanning/detect { Reason }
 import ./secrets { Redacted, Secrets }
 
@@ -54,11 +54,40 @@ fn stay_view(stay: Stay, known: Secrets) -> StayView {
   }
 }
 
-pub data Detail is Json { summary: format.Flat<Summary>, history: List<StayView> }
+pub data StepView { step: Step, done: Bool, by: Redacted?, at: Moment? }
+pub data Removal { path: Redacted, done: Bool }
+pub data ChecklistView { steps: List<StepView>, remove_from: List<Removal> }
+
+fn checklist_view(credential: Credential, known: Secrets) -> ChecklistView {
+  steps = Step.all.map(step => {
+    confirmed = credential.checklist.get(step)
+    StepView {
+      step,
+      done: confirmed is not none,
+      by: confirmed.map(it => known.redact(it.by)),
+      at: confirmed?.at,
+    }
+  })
+
+  // A file's last stay says whether the value is still in it.
+  var is_removed = Map<Text, Bool>()
+  for stay in credential.stays { is_removed[stay.path] = not stay.is_current() }
+  ChecklistView {
+    steps,
+    remove_from: is_removed.map((path, done) => Removal { path: known.redact(path), done }),
+  }
+}
+
+pub data Detail is Json {
+  summary: format.Flat<Summary>,
+  checklist: ChecklistView,
+  history: List<StayView>,
+}
 
 pub fn detail(id: Int, credential: Credential, known: Secrets) -> Detail {
   Detail {
     summary: format.Flat { value: summary(id, credential, known) },
+    checklist: checklist_view(credential, known),
     history: credential.stays.map(stay => stay_view(stay, known)),
   }
 }
