@@ -3,10 +3,25 @@
 pub type ProjectPath = Text
   where is_plain(it), "must be a relative path such as config/app.env, of up to 512 bytes"
 
+const top = "."
+
+pub type Folder = Text
+  where it == top or is_plain(it),
+    "must be a relative path such as config/live, or . for all folders"
+
 fn is_plain(path: Str) -> Bool {
   path.size <= 512
     and not path.has('\\')
     and path.split('/').all(part => part != "" and part != "." and part != "..")
+}
+
+pub fn is_inside(path: Str, folder: Str) -> Bool {
+  folder == top or (path.get(folder.size) is none | some('/') and path.starts_with(folder))
+}
+
+test "a folder covers everything below it, and not a folder with a longer name" {
+  expect is_inside("app/live/.env", each(".", "app", "app/live", "app/live/.env"))
+  expect not is_inside("app/live/.env", each("ap", "app/li", "live", "app/live/.env/x"))
 }
 
 expect is_plain("config/.env")

@@ -1,0 +1,51 @@
+// Works out who could have seen a credential. Snapshots only show a file on some days, so a value
+// is taken to have been there for as long as they allow.
+import time { Date }
+import ./credential { Credential, Stamp, Stay, keeps_stays }
+import ./paths
+
+// The client's record that a contractor could read a folder. Both days are included.
+pub data Grant {
+  contractor: Text,
+  folder: Text,
+  from: Date,
+  until: Date?,           // None if they still can.
+  snapshots_before: Int,  // How many snapshots the project had when this was recorded.
+  is_withdrawn: Bool = false,
+}
+
+pub fn Grant.exposes(self, credential: Credential) -> Bool {
+  not @is_withdrawn and credential.stays.any(stay => @reaches(stay))
+}
+
+fn Grant.reaches(self, stay: Stay) -> Bool {
+  left_before_it_came =
+    @until is some(last_day) and stay.absent_before is some(absent) and last_day < absent.taken_on
+
+  // Someone who was on record before the deletion was submitted stays there, whatever its date.
+  came_after_it_left =
+    stay.gone_in is some(gone) and gone.taken_on < @from and gone.number <= @snapshots_before
+
+  not left_before_it_came and not came_after_it_left and paths.is_inside(stay.path, @folder)
+}
+
+pub fn contractor_count(credential: Credential, grants: [Grant]) -> Int {
+  var contractors = Set<Text>()
+  for grant in grants {
+    if grant.exposes(credential) { contractors.add(grant.contractor) }
+  }
+
+  contractors.size
+}
+
+// `Credential.observe` claims `keeps_stays`, so this holds whatever a new snapshot has or lacks.
+pub proof fn no_snapshot_clears_anyone(
+  grant: Grant,
+  before: Credential,
+  after: Credential,
+  snapshot: Stamp,
+) {
+  require keeps_stays(before.stays, after.stays, snapshot)
+  require grant.snapshots_before < snapshot.number
+  claim if grant.exposes(before) { grant.exposes(after) }
+}
