@@ -1,6 +1,6 @@
 // Puts a secret into every text that the service takes, and looks for it in every response.
 import server/scenarios
-import ./scenes { add_project, mark, send, sign_up, with_server }
+import ./scenes { add_project, let_read, mark, send, sign_up, with_server }
 
 test "no response shows a secret, even in text that was saved before it was known" with scenarios {
   with_server(() => {
@@ -13,6 +13,8 @@ test "no response shows a secret, even in text that was saved before it was know
     accepted = [
       send(fay, project, [("sunshine.sh", "PW=sunshine TOKEN=tulip7 ./run sunshine tulip7")]),
       mark(fay, "{project}/credentials/1", "revoke"),
+      let_read(cleo, project, "Bob, who knew tulip7", "sunshine"),
+      fay.get("{project}/grants"),
       fay.get("/projects"),
       fay.get(project),
       fay.get("{project}/snapshots"),

@@ -13,6 +13,7 @@ import server/private_rows
 import server/saved_state
 import ./access
 import ./accounts
+import ./grants
 import ./projects
 import ./register
 import ./snapshots
@@ -25,6 +26,7 @@ claim never uses private_rows.read_as except [access.viewer_for, access.writer_f
 fn add_routes(edit router: http.Router<Text>) {
   accounts.add_routes(edit router)
   projects.add_routes(edit router)
+  grants.add_routes(edit router)
   snapshots.add_routes(edit router)
   register.add_routes(edit router)
   router.health("/healthz", () => true)

@@ -43,3 +43,15 @@ pub fn send(
 pub fn mark(member: TestClient, credential: Str, step: Str, done: Bool = true) -> Reply {
   member.put("{credential}/checklist/{step}", json.object().put("done", done).finish())
 }
+
+pub fn let_read(
+  client: TestClient,
+  project: Str,
+  contractor: Str,
+  folder: Str,
+  from: Str = "2025-01-01",
+  until: Str = "2025-12-31",
+) -> Reply {
+  grant = json.object().put("contractor", contractor).put("folder", folder)
+  client.post("{project}/grants", grant.put("from", from).put("until", until).finish())
+}

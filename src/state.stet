@@ -4,6 +4,7 @@ import server/private_rows { Private }
 import server/saved_state { Tx }
 import server/store
 import ./credential { Credential, Presence }
+import ./exposure { Grant }
 
 const max_projects_per_client = 10
 const max_team_size = 50
@@ -41,6 +42,7 @@ pub type State {
 
   // Who is on each project's team, by project and member.
   pub seats: store.Table<(Text, Text), Role, store.InMemory, SeatIndexes> = store.Table(),
+  pub grants: store.Table<(Text, Text), Private<Grant>> = store.Table(),
   pub vaults: store.Table<Text, Private<Vault>> = store.Table(),
 
   // These are numbered from 1 in each project.
@@ -56,9 +58,10 @@ pub fn State.role(self, project: Str, member: Str) -> Role? { @seats.get((projec
 
 pub fn State.remove_project(edit self, project: Str) {
   // A new table won't compile until it's listed here.
-  State { projects: _, seats: _, vaults: _, snapshots: _, credentials: _ } = self
+  State { projects: _, seats: _, grants: _, vaults: _, snapshots: _, credentials: _ } = self
   @projects.remove(project)
   @vaults.remove(project)
+  _ = @grants.remove_range(:under(project))
   _ = @snapshots.remove_range(:under(project))
   _ = @credentials.remove_range(:under(project))
   _ = @seats.remove_range(:under(project))
@@ -88,7 +91,7 @@ pub State is saved_state.Stored {
 
   fn rules(before: State, after: State, edit tx: Tx) {
     // A new table won't compile until it's listed here.
-    State { projects, seats, vaults: _, snapshots: _, credentials: _ } = after
+    State { projects, seats, grants: _, vaults: _, snapshots: _, credentials: _ } = after
     user = copy tx.user_id
 
     by_client = projects.all_changes(

@@ -1,9 +1,31 @@
-// How a credential is shown. Any text that came from a person or a file is `Redacted`.
+// How credentials and grants are shown. Any text that came from a person or a file is `Redacted`.
 import format
 import json { Json }
+import time { Date }
 import ./credential { Credential, Presence, Stamp, Stay, Step }
+import ./exposure { Grant }
 import ./scanning/detect { Reason }
 import ./secrets { Redacted, Secrets }
+
+pub data GrantView {
+  id: Text,
+  contractor: Redacted,
+  folder: Redacted,
+  from: Date,
+  until: Date?,
+  withdrawn: Bool,
+}
+
+pub fn grant_view(id: Str, grant: Grant, known: Secrets) -> GrantView {
+  GrantView {
+    id,
+    contractor: known.redact(grant.contractor),
+    folder: known.redact(grant.folder),
+    from: grant.from,
+    until: grant.until,
+    withdrawn: grant.is_withdrawn,
+  }
+}
 
 pub type Status = open | closed
 
