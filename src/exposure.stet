@@ -29,13 +29,30 @@ fn Grant.reaches(self, stay: Stay) -> Bool {
   not left_before_it_came and not came_after_it_left and paths.is_inside(stay.path, @folder)
 }
 
-pub fn contractor_count(credential: Credential, grants: [Grant]) -> Int {
+fn contractor_count(credential: Credential, grants: [Grant]) -> Int {
   var contractors = Set<Text>()
   for grant in grants {
     if grant.exposes(credential) { contractors.add(grant.contractor) }
   }
 
   contractors.size
+}
+
+// A credential with the measures of its exposure, which count its whole history.
+pub data Assessed { id: Int, credential: Credential, contractor_count: Int, file_count: Int }
+
+pub fn assess(id: Int, take credential: Credential, grants: [Grant]) -> Assessed {
+  Assessed {
+    id,
+    contractor_count: contractor_count(credential, grants),
+    file_count: credential.file_count(),
+    credential,
+  }
+}
+
+// Puts the open credentials first, and of those the most exposed.
+pub fn rank(edit entries: List<Assessed>) {
+  entries.sort_by(it => (it.credential.is_closed(), -it.contractor_count, -it.file_count, it.id))
 }
 
 // `Credential.observe` claims `keeps_stays`, so this holds whatever a new snapshot has or lacks.

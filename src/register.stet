@@ -6,6 +6,8 @@ import server/private_rows { Private }
 import server/verbs { Verbs }
 import ./access
 import ./credential { Confirmation, Credential, Presence, Step }
+import ./exposure
+import ./grants
 import ./state { database }
 import ./vault
 import ./views { Detail, Status, Summary }
@@ -37,12 +39,19 @@ fn list(caller: SignedIn<Text>, request: Request, project: Str, wanted: Wanted) 
   viewer = access.viewer_for(state, caller, project)
   known = vault.open(state, viewer)
   request.compute(() => {
-    rows =
-      state.credentials.all().under(project).map(row => (row.key().1, viewer.open(row.value())))
-    matching = rows.filter(((_, credential)) => wanted.matches(credential))
+    recorded = grants.of_project(state, viewer).map(((_, grant)) => grant)
+    var matching = List<exposure.Assessed>()
+    for row in state.credentials.all().under(project) {
+      credential = viewer.open(row.value())
+      if wanted.matches(credential) {
+        matching.push(exposure.assess(row.key().1, credential, recorded))
+      }
+    }
+
+    exposure.rank(edit matching)
     page = matching[min(wanted.offset, matching.size)..].first_items(wanted.limit)
     CredentialList {
-      credentials: page.map(((id, credential)) => views.summary(id, credential, known)),
+      credentials: page.map(entry => views.summary(entry, known)),
       total: matching.size,
     }
   })
@@ -53,7 +62,7 @@ fn show(caller: SignedIn<Text>, request: Request, project: Str, id: Int) -> Deta
   viewer = access.viewer_for(state, caller, project)
   credential = viewer.open(error.found(state.credentials.get((project, id))))
   known = vault.open(state, viewer)
-  request.compute(() => views.detail(id, credential, known))
+  request.compute(() => views.detail(id, credential, grants.of_project(state, viewer), known))
 }
 
 data Mark is Json { done: Bool }

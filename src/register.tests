@@ -1,6 +1,6 @@
 import tasks
-import server/scenarios { kill, start }
-import ./scenes { mark, send, set_up_team, with_server }
+import server/scenarios { TestClient, kill, start }
+import ./scenes { let_read, mark, send, set_up_team, with_server }
 
 test "a credential shows where its copies are and were" with scenarios {
   with_server(() => {
@@ -90,5 +90,58 @@ test "steps that are confirmed during a snapshot are all kept" with scenarios {
     )
     shown = fay.get(first)
     expect shown.text_at("status") == "closed" and shown.text_at("checklist.steps.0.by") == "fay"
+  })
+}
+
+fn ranking(member: TestClient, project: Str) -> List<Int> {
+  listed = member.get("{project}/credentials")
+  List.filled_by(listed.int_at("total"), at => listed.int_at("credentials.{at}.id"))
+}
+
+test "credentials are ranked by contractors and then files, with closed ones last" with scenarios {
+  with_server(() => {
+    (cleo, fay, project) = set_up_team()
+    _ = let_read(cleo, project, "Bob", ".")
+    _ = let_read(cleo, project, "Eve", "web")
+    files = [("webhooks/a", "PW=tulip7\nPW=daisy8"), ("ops/b", "daisy8"), ("web/c", "PW=poppy9")]
+    _ = send(fay, project, files)
+    expect ranking(fay, project) == [3, 2, 1]
+
+    _ = send(fay, project, files[..2])
+    expect ranking(fay, project) == [3, 2, 1]
+    _ = mark(fay, "{project}/credentials/3", "revoke")
+    expect ranking(fay, project) == [2, 1, 3]
+  })
+}
+
+test "a replaced value keeps its exposure, and its replacement has none" with scenarios {
+  with_server(() => {
+    (cleo, fay, project) = set_up_team()
+    first = "{project}/credentials/1"
+    _ = let_read(cleo, project, "Bob", "web")
+    _ = send(fay, project, [("web/.env", "PW=tulip7")])
+    _ = send(fay, project, [("web/.env", "PW=daisy8")])
+    expect mark(fay, first, "revoke").text_at("status") == "closed"
+    expect fay.get(first).text_at("exposed_to.0.contractor") == "Bob"
+    expect fay.get("{project}/credentials/2").int_at("exposed_to.size") == 0
+
+    // A grant that's remembered afterward counts too, unless the client withdraws it.
+    eve = let_read(cleo, project, "Eve", ".").text_at("id")
+    expect fay.get(first).int_at("contractor_count") == 2
+    _ = cleo.delete("{project}/grants/{eve}")
+    expect fay.get(first).int_at("contractor_count") == 1
+  })
+}
+
+test "backdating a deletion clears nobody" with scenarios {
+  with_server(() => {
+    (cleo, fay, project) = set_up_team()
+    _ = send(fay, project, [(".env", "PW=tulip7")], "2020-01-01")
+    _ = let_read(cleo, project, "Bob", ".")
+    _ = send(fay, project, [], "2021-01-01")
+    _ = let_read(cleo, project, "Eve", ".")
+    shown = fay.get("{project}/credentials/1")
+    expect shown.int_at("exposed_to.size") == 1
+      and shown.text_at("exposed_to.0.contractor") == "Bob"
   })
 }

@@ -3,7 +3,7 @@ import format
 import json { Json }
 import time { Date }
 import ./credential { Credential, Presence, Stamp, Stay, Step }
-import ./exposure { Grant }
+import ./exposure { Assessed, Grant }
 import ./scanning/detect { Reason }
 import ./secrets { Redacted, Secrets }
 
@@ -43,12 +43,14 @@ pub data Summary is Json {
   found_by: Reason,
   hint: Redacted,
   excerpt: Redacted,
+  contractor_count: Int,
   file_count: Int,
 }
 
-pub fn summary(id: Int, credential: Credential, known: Secrets) -> Summary {
-  claim (result.status is :closed) == credential.is_closed()
+pub fn summary(entry: Assessed, known: Secrets) -> Summary {
+  claim (result.status is :closed) == entry.credential.is_closed()
 
+  Assessed { id, credential, contractor_count, file_count } = entry
   Summary {
     id,
     status: status_of(credential),
@@ -57,7 +59,8 @@ pub fn summary(id: Int, credential: Credential, known: Secrets) -> Summary {
     found_by: credential.reason,
     hint: known.hint(id - 1),
     excerpt: known.redact(credential.stays[0].sightings[0].excerpt),
-    file_count: credential.file_count(),
+    contractor_count,
+    file_count,
   }
 }
 
@@ -102,13 +105,17 @@ fn checklist_view(credential: Credential, known: Secrets) -> ChecklistView {
 
 pub data Detail is Json {
   summary: format.Flat<Summary>,
+  exposed_to: List<GrantView>,
   checklist: ChecklistView,
   history: List<StayView>,
 }
 
-pub fn detail(id: Int, credential: Credential, known: Secrets) -> Detail {
+pub fn detail(id: Int, credential: Credential, grants: [(Text, Grant)], known: Secrets) -> Detail {
+  entry = exposure.assess(id, credential, grants.map(((_, grant)) => grant))
+  exposing = grants.filter(((_, grant)) => grant.exposes(credential))
   Detail {
-    summary: format.Flat { value: summary(id, credential, known) },
+    summary: format.Flat { value: summary(entry, known) },
+    exposed_to: exposing.map(((grant_id, grant)) => grant_view(grant_id, grant, known)),
     checklist: checklist_view(credential, known),
     history: credential.stays.map(stay => stay_view(stay, known)),
   }
