@@ -1,5 +1,15 @@
 // The Inherited Credentials Register: an HTTP service that finds credentials in a project's files,
 // and tracks each one until former contractors can no longer use it.
+//
+// What must never happen, and what stops it:
+// - A response shows a whole secret. Values are private to secrets.stet, and a response's free text
+//   is `Redacted`, which only `Secrets.redact` makes.
+// - A credential is closed while it's in a file or isn't revoked. See the claims in
+//   credential.stet.
+// - A snapshot clears someone who could have seen a secret. See the lemma in exposure.stet.
+//   `State.rules` also refuses any change that loses a credential's history.
+// - A copy of a known value is missed. scanning/scan.stet tries every value at every byte.
+// - Someone outside a team reads or changes its project. See access.stet and `State.rules`.
 
 import cores
 import error
@@ -21,7 +31,11 @@ import ./state { database }
 import ./vault
 
 // With the claims in access.stet, this says that a project's rows are opened only for its team.
-claim never uses private_rows.read_as except [access.viewer_for, access.writer_for]
+claim never uses private_rows.read_as except [
+  access.viewer_for,
+  access.writer_for,
+  state.State.rules,
+]
 
 fn add_routes(edit router: http.Router<Text>) {
   accounts.add_routes(edit router)

@@ -8,6 +8,8 @@ import ./exposure { Grant }
 
 const max_projects_per_client = 10
 const max_team_size = 50
+const max_grants = 1_000
+const max_snapshots = 5_000
 
 pub type Role = client | freelancer
 pub data Project { name: Text }
@@ -86,12 +88,23 @@ fn acting_role(before: State, after: State, project: Str, member: Str) -> Role? 
   }
 }
 
+// Whether `later` still has each stay, with at most its end filled in.
+fn keeps_history(earlier: Credential, later: Credential) -> Bool {
+  for at, stay in earlier.stays {
+    kept = later.stays.get(at) else return false
+    if kept.path != stay.path or kept.absent_before != stay.absent_before { return false }
+    if not stay.is_current() and kept.gone_in != stay.gone_in { return false }
+  }
+
+  true
+}
+
 pub State is saved_state.Stored {
   keeps_members = true
 
   fn rules(before: State, after: State, edit tx: Tx) {
     // A new table won't compile until it's listed here.
-    State { projects, seats, grants: _, vaults: _, snapshots: _, credentials: _ } = after
+    State { projects, seats, grants, vaults, snapshots, credentials } = after
     user = copy tx.user_id
 
     by_client = projects.all_changes(
@@ -105,6 +118,44 @@ pub State is saved_state.Stored {
     })
 
     tx.guard_rule("only the client changes the team, though anyone may leave", seated_by_client)
+
+    granted_by_client = grants.all_changes(
+      before.grants,
+      ((project, _), _, _) => acting_role(before, after, project, user) == :client,
+    )
+    tx.guard_rule("only the client says who had access", granted_by_client)
+
+    by_team = vaults.all_changes(
+      before.vaults,
+      (project, _, _) => before.seats.has((project, user)),
+    )
+      and snapshots.all_changes(before.snapshots, (key, _, _) => before.seats.has((key.0, user)))
+      and credentials.all_changes(
+        before.credentials,
+        (key, _, _) => before.seats.has((key.0, user)),
+      )
+    tx.guard_rule("only its team changes a project's register", by_team)
+
+    has_history = credentials.all_changes(before.credentials, ((project, _), old_row, new_row) => {
+      reader = private_rows.read_as(project)
+      earlier = old_row?.read(reader) else return true
+      later = new_row?.read(reader) else return not projects.has(project)
+      keeps_history(earlier, later)
+    })
+
+    tx.guard_rule("a credential's history lasts as long as its project", has_history)
+
+    tx.guard_rule(
+      "a project has a limited number of grants",
+      grants.all_changes(before.grants, (key, _, _) => grants.count_under(key.0) <= max_grants),
+      message: "The project has too many grants.",
+    )
+
+    tx.guard_rule(
+      "a project has a limited number of snapshots",
+      snapshots.all_changes(before.snapshots, (key, _, _) => key.1 <= max_snapshots),
+      message: "The project has too many snapshots.",
+    )
 
     tx.guard_rule(
       "a team has a limited size",
