@@ -110,10 +110,13 @@ fn end_of_operator(line: [u8], start: Int) -> Int {
   if is_quote_at(line, end) or line.get(end) == ' ' { end } else { min(end, start + 1) }
 }
 
+// This looks backward from the name, so that a long line isn't read again for each name in it.
 fn begins_line(line: [u8], name: Span) -> Bool {
-  before = line[..name.start]
-  lead = before[before.skip(0, margin)..].trim_end()
-  ["", "export", "set", "env", "arg"].any(word => lead.equals_no_case_ascii(word))
+  lead = line[..name.start].trim_end()
+  ["", "export", "set", "env", "arg"].any(word => {
+    lead.last_items(word.size).equals_no_case_ascii(word)
+      and lead[..lead.size - word.size].find_last_where(byte => not margin.has(byte)) is none
+  })
 }
 
 // define('PASSWORD', '…'), or <add key="Password" value="…"/>
