@@ -8,6 +8,7 @@ test "a weak password is found by where it stands" {
     `DB_PASSWORD=${DB_PASSWORD:-tulip7}`,
     "DATABASE_URL=postgres://app:tulip7@db:5432/shop",
     "redis://:tulip7@cache",
+    "redis-cli -a tulip7 ping",
     "API_TOKEN=https://app:tulip7@example.com",
     "mysqldump -u root -ptulip7 shop",
     "sshpass -p 'tulip7' ssh -p 2222 example.com",
@@ -20,6 +21,9 @@ test "a weak password is found by where it stands" {
 
 expect values_in(`{"password":"tulip7","user":"app","token":"daisy8"}`) == ["tulip7", "daisy8"]
 expect values_in("password = os.getenv('DB_PASSWORD', 'tulip7')", is_code: true) == ["tulip7"]
+expect values_in(`- "POSTGRES_PASSWORD=pg&pw,1"`) == ["pg&pw,1"]
+expect values_in("User Id=sa;Password=two words;") == ["two words"]
+expect values_in(`echo "Password: " ; read typed; echo "done"`).is_empty()
 expect values_in("ftp://ann@example.com:[REDACTED]@example.com/a@b") == ["[REDACTED]"]
 expect values_in("PASSWORD=$ecret99") == ["$ecret99"]
 expect values_in("PASSWORD='$ecret'") == ["$ecret"]
@@ -29,6 +33,9 @@ test "references and blanks aren't secrets" {
     "",
     `""`,
     "null",
+    "# set by ops",
+    "!vault |",
+    "`cat key`",
     "$DB_PASS",
     `"${DB_PASS}"`,
     `{{ vault_password }}`,

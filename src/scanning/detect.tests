@@ -8,6 +8,7 @@ test "a file's secrets are found on each line, whatever ends it" {
 }
 
 expect found_in("password = supplied", "db.py").is_empty()
+expect found_in("db:5432:shop:app:tulip7\r\n", "home/.pgpass") == [("tulip7", :context)]
 
 test "a value may be on the line below its name" {
   expect found_in(each("- name: DB_PASSWORD\n  value: \"tulip7\"", "password: |\n  tulip7"))

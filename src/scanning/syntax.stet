@@ -17,8 +17,10 @@ pub const blanks = ascii_set(" \t\r")
 const quotes = ascii_set("\"'`")
 const operators = ascii_set("=:>?")
 
-// What ends a bare value in the middle of a command, a query string or a connection string.
+// What ends a bare value in the middle of a command or a query, in "NAME=value", and in a=b;c=d.
 const delimiters = ascii_set(" \t\r;&,\"'`<)\}")
+const string_delimiters = ascii_set(" \t\r;\"'")
+const connection_delimiters = ascii_set("\r;\"'<")
 
 // What may come before a setting that has a line to itself, even one that's commented out.
 const margin = ascii_set(" \t#;/-")
@@ -92,12 +94,37 @@ pub fn value_of(line: [u8], name: Span, is_code: Bool) -> Span? {
     return if at > name.end { value_after_space(line, name, at, is_code) } else { none }
   }
 
+  if is_code and string_in_code(line, at) is some(value) { return value }
+  if line.get(at) == '`' { return none }  // A shell runs this.
   if is_quote_at(line, at) { return quoted(line, at) }
-  if operator != "=" and operator != ":" and operator != ":=" and operator != "?=" { return none }
-  is_in_string =
-    line.get(name.start - 1) is some(';' | '&' | '?' | '"' | '\'') and not is_quoted_name
+  if ["=", ":", ":=", "?="].any(known => operator == known) {
+    bare_value(line, name, at, is_code)
+  } else {
+    none
+  }
+}
+
+// A string that may have a prefix, as in b"…", or follow a type, as in `str = "…"`.
+fn string_in_code(line: [u8], at: Int) -> Span? {
+  word_end = line.skip(at, name_bytes)
+  next = line.skip(word_end, blanks)
+  quoted(line, if line.get(next) == '=' { line.skip(next + 1, blanks) } else { word_end })
+}
+
+// Where a value without quotes ends depends on what it stands in.
+fn bare_value(line: [u8], name: Span, at: Int, is_code: Bool) -> Span? {
   is_tight = at == name.end + 1
-  if is_code and not (is_in_string and is_tight) { return none }
+  if is_tight {
+    match line.get(name.start - 1) {
+      // A ; that begins the line is a comment's mark.
+      some(';') if name.start > 1 => return up_to(line, at, connection_delimiters)
+      some('"' | '\'') => return up_to(line, at, string_delimiters)
+      some('&' | '?') => return argument(line, at)
+      else => {}
+    }
+  }
+
+  if is_code or (not is_tight and line.get(at) is some('#' | ';')) { return none }
   if not begins_line(line, name) { return argument(line, at) }
 
   // In a shell, a command may follow NAME=value.

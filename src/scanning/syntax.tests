@@ -54,5 +54,8 @@ test "a sentence or a prompt has no value" {
 test "in code, only a string is a value" {
   expect value_in("pw = settings.secret", is_code: true) is none
   expect value_in("connect(pw=secret)", is_code: true) is none
-  expect value_in(each(`pw = "tulip7"`, `open("host=db;pw=tulip7")`), is_code: true) == "tulip7"
+  expect value_in(
+    each(`pw = "tulip7"`, `pw: str = "tulip7"`, `pw = b"tulip7"`, `open("host=db;pw=tulip7")`),
+    is_code: true,
+  ) == "tulip7"
 }
