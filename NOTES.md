@@ -4,7 +4,13 @@
 - **How long had a value been there before the first snapshot?** Nobody knows, so it's taken to have
   always been there.
 - **Does a revocation still count once the value comes back?** It may have been restored along with
-  its account, so it has to be confirmed again.
+  its account, so its checklist starts again.
+- **May a backdated snapshot clear a contractor who arrived after its date?** By rule 3 it doesn't,
+  if they were already recorded. To go by the dates alone, submit old snapshots before the grants.
+- **May a false alarm be dismissed?** Rule 2 gives no such way to close one, so there's none. And a
+  password that's also an ordinary word, such as `postgres`, stays open while that word is in any file.
+- **Should the files be kept?** They aren't, so a value that's first recognized in a later snapshot
+  isn't looked for in earlier ones, and its exposure there is missed.
 
 ## Rules that must always hold
 1. No response shows a whole secret, even in the text around it.
@@ -12,3 +18,28 @@
 3. Deleting a secret from a file never clears the record of who could have seen it.
 4. A value is one credential, however many copies it has, and no leftover or returning copy is missed.
 5. Only my project's team can see or change it, and only I, the client, say who had access.
+
+## Other rules
+- A secret has at least 4 bytes, or 20 if only its randomness marks it. UUIDs, labeled digests and
+  certificates aren't taken for random secrets.
+- A copy has exactly the same bytes, so an escaped or encoded one is another value. A value of under
+  8 bytes doesn't count inside a longer word. A private key is known by its middle line.
+- An excerpt keeps punctuation and the names before the secret. Secrets are `***`, and other words `…`.
+- A `hint` is the last 4 bytes of a value of 20 characters or more. A shorter one shows nothing.
+- Masking covers a project's own secrets, in text from people and files. The API's own words, ids,
+  numbers and dates aren't masked. A teammate can confirm a guess at a secret by seeing it masked.
+- Paths, names and excerpts are stored unencrypted. Values are encrypted.
+- Paths are relative, use `/` and are case-sensitive. A grant covers all below its folder, or `.` for all.
+- Days are in UTC, and a grant includes both of its own. With no `until`, the access hasn't ended.
+- A value counts as in a file from the day of the last snapshot without it to the day of the next.
+- Snapshots come oldest first, and none is dated after today. A file that's left out counts as deleted.
+- Of two snapshots that overlap, one may get 409 and has to be sent again. One that repeats an
+  `idempotency-key` gets 409 `already_done`.
+- The ranking puts open credentials first, then goes by contractors, and then by files, past or present.
+- Contractors' names that differ only in case or spacing are one contractor.
+- A withdrawn grant stops counting, but stays in the list of grants.
+- Anyone on the team may confirm a step or take that back. It keeps the name of whoever was first.
+- Deleting a project, or its client's account, deletes its whole record.
+- A snapshot's request has at most 4 MiB. A project has at most 5,000 values, of 1 MiB in all, and
+  20,000 copies past and present. A snapshot that would go over gets 422, and nothing is saved.
+- A client has at most 10 projects, each with 50 people, 1,000 grants and 5,000 snapshots.
