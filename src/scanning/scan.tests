@@ -1,3 +1,5 @@
+import sim
+
 // The files are named "0", "1" and so on.
 fn scan_of(contents: [Str], take known: Secrets = Secrets()) -> Scan {
   run(known, List.filled_by(contents.size, at => File { path: "{at}", content: contents[at] }))
@@ -77,4 +79,63 @@ test "whatever a file holds, each new value has a copy, and no excerpt shows it"
           and not each.excerpt.contains("q7Zp")
       )
   }
+}
+
+// A plain model of which copies count. It shares no code with the scan.
+fn modeled_lines(content: Str, value: Str) -> List<Int> {
+  var found = List<Int>()
+  for index, line in content.lines() {
+    for at in 0..line.size {
+      after = line.bytes[at..].strip_prefix(value) else continue
+      if value.size >= 8 or stands_alone(line.bytes[..at], after) { found.push(index + 1) }
+    }
+  }
+
+  found
+}
+
+fn stands_alone(before: [u8], after: [u8]) -> Bool {
+  if after.first() is some('a'..='z' | 'A'..='Z' | '0'..='9') { return false }
+  lead = concat(["   ", before]).lower_ascii()
+  match lead.last_items(3) {
+    ['a'..='z' | '0'..='9' | '-', '-', 'a'..='z'] => false
+    [_, '-' | '\\', 'a'..='z'] => true
+    ['%', '0'..='9' | 'a'..='f', '0'..='9' | 'a'..='f'] => true
+    [_, _, 'a'..='z' | '0'..='9'] => false
+    else => true
+  }
+}
+
+// The line of each copy that a scan finds, of a value that an earlier snapshot had.
+fn scanned_lines(content: Str, value: Str, path: Str = "run.sh") -> List<Int> {
+  var known = Secrets()
+  known.add(value)
+  scan = run(known, [File { path, content }])
+  sightings = scan.copies[0].get(path) else return []
+  sightings.map(sighting => sighting.line)
+}
+
+// One of each kind of character that may stand beside a value, and nothing at all.
+const neighbors: List<Text> = ["", " ", "\n", "-", "\\", "%", "_", "f", "F", "g", "G", "3", "é"]
+
+test "a short value is a copy unless it's in a longer word, whatever three characters lead it" {
+  (first, second, third) = (each(neighbors), each(neighbors), each(neighbors))
+  content = "{first}{second}{third}daisy88"
+  expect scanned_lines(content, "daisy88") == modeled_lines(content, "daisy88")
+}
+
+test "every copy of a known value is found in any file, and nothing else is" (
+  places: List<(u8, u8, u8)>,
+) {
+  value = each("test", "3d3d", "-pw!", "café", "daisy88", "daisy888")
+  path = sim.one_of(["run.sh", "app.py", ".env"])
+  leads = ["", "la", "-p", "-K", "-4", "--p", "\\n", "\\T", "\\0", "%3D", "%0a", "%20", "%s", "%g1"]
+  var content = ""
+  for (before, lead, after) in places {
+    content.add(neighbors[Int(before) % neighbors.size])
+    content.add("{leads[Int(lead) % leads.size]}{value}")
+    content.add(neighbors[Int(after) % neighbors.size])
+  }
+
+  expect scanned_lines(content, value, path) == modeled_lines(content, value)
 }
