@@ -18,12 +18,12 @@
 3. Deleting a secret from a file never clears the record of who could have seen it.
 4. A value is one credential, however many copies it has, and no leftover or returning copy is missed.
 5. Only my project's team can see or change it, and only I, the client, say who had access.
+6. Every copy counts toward who could have seen it, whether or not anything there marks it as a secret.
 
 ## Other rules
 - A secret has at least 4 bytes, or 20 if only its randomness marks it. UUIDs, labeled digests and
   certificates aren't taken for random secrets.
-- A copy has exactly the same bytes, so an escaped or encoded one is another value. A value of under
-  8 bytes doesn't count inside a longer word. A private key is known by its middle line.
+- A private key is known by its middle line. README.md says which copies count.
 - An excerpt keeps punctuation and the names before the secret. Secrets are `***`, and other words `…`.
 - A `hint` is the last 4 bytes of a value of 20 characters or more. A shorter one shows nothing.
 - Masking covers a project's own secrets, in text from people and files. The API's own words, ids,

@@ -49,6 +49,22 @@ The freelancer finds a password, revokes it and removes it. It's then closed, an
 A credential's `status` is `open` or `closed`. Its `presence` is `present`, `absent`, `returned`, or
 `leftover`: still in a file, though it's been replaced, revoked or removed from another.
 
+## Which copies count
+
+Once a value is recognized, the same bytes count as a copy in any file, whether or not anything there
+marks them as a secret. But a value of under 8 bytes doesn't count inside a longer word, that is, with
+an ASCII letter or digit just before or after it. These, just before it, aren't part of its word:
+- an option, as in `-ptulip7`: a dash and one letter, with no letter, digit or dash just before the dash
+- a backslash and one letter, as in `\ntulip7`
+- a percent sign and two hex digits in either case, as in `%3Dtulip7`
+
+So these copies still aren't counted. They don't keep a credential open, or add to who could have seen it:
+- A value of under 8 bytes with a letter or digit just after it, as in `-ptulip7x`.
+- A value of under 8 bytes after any other letter or digit. That leaves out `test` in `latest`, but
+  also `-xptulip7`, `--ptulip7`, `\x0atulip7`, `\012tulip7`, `%stulip7` and `%253Dtulip7`.
+- A value of any length whose own bytes are escaped, encoded or split up, as in `tulip%37`, base64 or
+  `"tul" + "ip7"`.
+
 ## What's proved, and what isn't
 
 Proved:

@@ -8,7 +8,8 @@
 //   credential.stet.
 // - A snapshot clears someone who could have seen a secret. See the lemma in exposure.stet.
 //   `State.rules` also refuses any change that loses a credential's history.
-// - A copy of a known value is missed. scanning/scan.stet tries every value at every byte.
+// - A copy of a known value is missed. scanning/scan.stet tries every value at every byte, and
+//   its tests compare the copies that it counts with a plain model.
 // - Someone outside a team reads or changes its project. See access.stet and `State.rules`.
 
 import cores

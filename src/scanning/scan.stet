@@ -12,6 +12,8 @@ pub const max_copies = 20_000
 
 // A shorter value doesn't count as part of a longer word, so "test" isn't found in "latest".
 const min_size_inside_word = 8
+const word_bytes = ascii_set_where(c => c is 'a'..='z' | 'A'..='Z' | '0'..='9')
+const hex_digits = ascii_set("0123456789abcdefABCDEF")
 
 pub data File { path: Text, content: Text }
 pub data Sighting { line: Int, excerpt: Text }
@@ -95,8 +97,22 @@ fn Scan.add_copies(edit self, file: File, findings: [Finding], edit room: Int) {
 }
 
 fn is_coincidence(content: [u8], span: Span) -> Bool {
-  span.end - span.start < min_size_inside_word
-    and [span.start - 1, span.end].any(
-      at => content.get(at) is some(byte) and (byte.is_letter() or byte.is_digit())
-    )
+  if span.end - span.start >= min_size_inside_word { return false }
+  is_word_byte_at(content, span.end)
+    or (is_word_byte_at(content, span.start - 1)
+      and not ends_in_option_or_escape(content[..span.start]))
+}
+
+// As in -p, \n or %3D, none of which is part of the word that follows it.
+fn ends_in_option_or_escape(lead: [u8]) -> Bool {
+  match lead {
+    [.., before, '-', _] if before == '-' or word_bytes.has(before) => false
+    [.., '-' | '\\', last] => last.is_letter()
+    [.., '%', high, low] => hex_digits.has(high) and hex_digits.has(low)
+    else => false
+  }
+}
+
+fn is_word_byte_at(content: [u8], at: Int) -> Bool {
+  content.get(at) is some(byte) and word_bytes.has(byte)
 }
