@@ -1,16 +1,7 @@
 # Notes
 
 ## Open questions
-- **How long had a value been there before the first snapshot?** Nobody knows, so it's taken to have
-  always been there.
-- **Does a revocation still count once the value comes back?** It may have been restored along with
-  its account, so its checklist starts again.
-- **May a backdated snapshot clear a contractor who arrived after its date?** By rule 3 it doesn't,
-  if they were already recorded. To go by the dates alone, submit old snapshots before the grants.
-- **May a false alarm be dismissed?** Rule 2 gives no such way to close one, so there's none. And a
-  password that's also an ordinary word, such as `postgres`, stays open while that word is in any file.
-- **Should the files be kept?** They aren't, so a value that's first recognized in a later snapshot
-  isn't looked for in earlier ones, and its exposure there is missed.
+None.
 
 ## Rules that must always hold
 1. No response shows a whole secret, even in the text around it.
@@ -21,6 +12,16 @@
 6. Every copy counts toward who could have seen it, whether or not anything there marks it as a secret.
 
 ## Other rules
+The owner has settled these:
+- A value in the first snapshot has always been there.
+- A returning value's checklist starts again.
+- A backdated snapshot clears nobody who was already recorded. To go by the dates alone, submit old
+  snapshots before the grants.
+- For now, a false alarm can't be dismissed. So a password that's also an ordinary word, such as
+  `postgres`, stays open while that word is in any file.
+- Files aren't kept, so a value isn't looked for in snapshots from before it was recognized.
+
+The rest:
 - A secret has at least 4 bytes, or 20 if only its randomness marks it. UUIDs, labeled digests and
   certificates aren't taken for random secrets.
 - A private key is known by its middle line. README.md says which copies count.

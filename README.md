@@ -65,11 +65,14 @@ So these copies still aren't counted. They don't keep a credential open, or add 
 - A value of any length whose own bytes are escaped, encoded or split up, as in `tulip%37`, base64 or
   `"tul" + "ip7"`.
 
+Files aren't kept, so a snapshot is judged once, when it's submitted. A value isn't looked for in
+snapshots from before it was recognized, and a contractor who could have seen it only there isn't listed.
+
 ## What's proved, and what isn't
 
 Proved:
 - Given the copies that a scan found, a credential is closed exactly when it's confirmed revoked and
-  the latest snapshot has none. Finding the copies is only tested.
+  the latest snapshot has none. Finding the copies is only tested, against a plain model.
 - Applying a snapshot to a credential never clears a contractor who was recorded before it and could
   have seen the credential. Who could have seen it in the first place is only tested.
 - Adding a value that a project already has doesn't make a second entry.
