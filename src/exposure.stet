@@ -14,7 +14,26 @@ pub data Grant {
   is_withdrawn: Bool = false,
 }
 
+// Whether the contractor could read the stay's file on a day when it may have held the value.
+spec fn could_see(grant: Grant, stay: Stay, day: Date) -> Bool {
+  grant.from <= day <= (grant.until else day)
+    and (stay.absent_before?.taken_on else day) <= day <= (stay.gone_in?.taken_on else day)
+    and paths.is_inside(stay.path, grant.folder)
+}
+
 pub fn Grant.exposes(self, credential: Credential) -> Bool {
+  // Nobody who could have seen a copy, on any day, is left out.
+  claim every stay in credential.stays {
+    every day: Date {
+      if could_see(self, stay, day) and not @is_withdrawn { result }
+    }
+  }
+
+  // Nobody is listed for a withdrawn grant, or for a folder that never held a copy.
+  claim if result {
+    not @is_withdrawn and any stay in credential.stays { paths.is_inside(stay.path, @folder) }
+  }
+
   not @is_withdrawn and credential.stays.any(stay => @reaches(stay))
 }
 
