@@ -79,7 +79,14 @@ pub fn Credential.presence(self) -> Presence {
   if is_retired or @stays.any(stay => not stay.is_current()) { :leftover } else { :present }
 }
 
-pub fn Credential.file_count(self) -> Int { Set.of(@stays.map(stay => copy stay.path)).size }
+// The files that hold it, or ever did.
+pub fn Credential.files(self) -> Set<Text> {
+  claim every path: Text {
+    result.has(path) == any stay in @stays { stay.path == path }
+  }
+
+  Set.of(@stays.map(stay => copy stay.path))
+}
 
 // Every earlier stay is still on record, and has changed only if this snapshot ended it.
 pub spec fn keeps_stays(earlier: [Stay], later: [Stay], snapshot: Stamp) -> Bool {

@@ -40,7 +40,7 @@ test "a value that returns has to be confirmed revoked again" {
   credential.confirm(:revoke)
   credential.see(2, [])
   credential.see(3, ["a"])
-  expect credential.presence() == :returned and credential.file_count() == 1
+  expect credential.presence() == :returned and credential.files().size == 1
   expect credential.stays.map(stay => stay.absent_before?.number) == [none, 2]
   credential.see(4, [])
   expect not credential.is_closed()

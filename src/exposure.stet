@@ -48,29 +48,62 @@ fn Grant.reaches(self, stay: Stay) -> Bool {
   not left_before_it_came and not came_after_it_left and paths.is_inside(stay.path, @folder)
 }
 
-fn contractor_count(credential: Credential, grants: [Grant]) -> Int {
+fn exposed_to(credential: Credential, grants: [Grant]) -> Set<Text> {
+  claim every name: Text {
+    result.has(name)
+      == any grant in grants { grant.contractor == name and grant.exposes(credential) }
+  }
+
   var contractors = Set<Text>()
   for grant in grants {
     if grant.exposes(credential) { contractors.add(grant.contractor) }
   }
 
-  contractors.size
+  contractors
 }
 
 // A credential with the measures of its exposure, which count its whole history.
 pub data Assessed { id: Int, credential: Credential, contractor_count: Int, file_count: Int }
 
 pub fn assess(id: Int, take credential: Credential, grants: [Grant]) -> Assessed {
+  claim result.id == id and result.credential == old credential
+  claim result.contractor_count == exposed_to(old credential, grants).size
+  claim result.file_count == (old credential).files().size
+
   Assessed {
     id,
-    contractor_count: contractor_count(credential, grants),
-    file_count: credential.file_count(),
+    contractor_count: exposed_to(credential, grants).size,
+    file_count: credential.files().size,
     credential,
+  }
+}
+
+spec fn may_rank_above(upper: Assessed, lower: Assessed) -> Bool {
+  if upper.credential.is_closed() != lower.credential.is_closed() {
+    lower.credential.is_closed()
+  } else if upper.contractor_count != lower.contractor_count {
+    upper.contractor_count > lower.contractor_count
+  } else if upper.file_count != lower.file_count {
+    upper.file_count > lower.file_count
+  } else {
+    upper.id <= lower.id
   }
 }
 
 // Puts the open credentials first, and of those the most exposed.
 pub fn rank(edit entries: List<Assessed>) {
+  claim is_permutation(entries, old entries)
+  claim every lower in 0..entries.size {
+    every upper in 0..lower { may_rank_above(entries[upper], entries[lower]) }
+  }
+
+  // Someone who stops reading at the first closed credential has missed no open one.
+  claim every at, entry in entries {
+    if entry.credential.is_closed() {
+      every later in entries[at..] { later.credential.is_closed() }
+    }
+  }
+
   entries.sort_by(it => (it.credential.is_closed(), -it.contractor_count, -it.file_count, it.id))
 }
 

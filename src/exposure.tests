@@ -42,7 +42,7 @@ test "a backdated deletion doesn't clear someone who was on record" {
   expect not bob(21, 30, snapshots_before: 2).exposes(history([true, false]))
 }
 
-expect contractor_count(history([true]), [bob(1, 2, 0), bob(4, 5, 0)]) == 1
+expect exposed_to(history([true]), [bob(1, 2, 0), bob(4, 5, 0)]).size == 1
 
 type Days = Int where 0 <= it <= 60
 
