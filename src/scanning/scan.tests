@@ -145,3 +145,78 @@ test "every copy of a known value is found in any file, and nothing else is" (
 
   expect scanned_lines(content, value, path) == modeled_lines(content, value)
 }
+
+// Values that begin alike, end alike, hold one another, or overlap each other or themselves.
+const tangled: List<Text> = [
+  "abab", "ababa", "abababab", "ababababa", "babababa", "abab-cd", "abab-cdcd", "b-cd", "cdcd",
+  "cdcd-abab", "-cd-", "ababé",
+]
+
+const fragments: List<Text> = ["ab", "abab", "a", "cd", "cdcd", "-", "-p", "%3D", "é", " ", "\n"]
+
+// The files that have copies of the value, each with their lines.
+fn modeled_copies(contents: [Str], value: Str) -> List<(Text, List<Int>)> {
+  by_file = List.filled_by(contents.size, at => ("{at}", modeled_lines(contents[at], value)))
+  by_file.filter(((_, lines)) => not lines.is_empty())
+}
+
+fn lines_by_file(copies: Copies) -> List<(Text, List<Int>)> {
+  copies.map((path, sightings) => (copy path, sightings.map(sighting => sighting.line)))
+}
+
+// Expects a scan to find just what the model does for each value, as if the others weren't there.
+fn expect_modeled_copies(values: [Text], files: [Text]) {
+  var known = Secrets()
+  for value in values { known.add(value) }
+  contents = files.map(content => content[..])
+  expected = values.map(value => modeled_copies(contents, value))
+  if expected.sum(copies => copies.sum(((_, lines)) => lines.size)) > 20_000 {
+    expect scan_of(contents, known) fails error.Error { status: 422, .. }
+  } else {
+    expect scan_of(contents, known).copies.map(lines_by_file) == expected
+  }
+}
+
+test "copies that overlap each count toward the limit" {
+  expect_modeled_copies(["abababab", "babababa"], ["{"ab".repeat(10_003)}{each("a", "ab")}"])
+}
+
+test "of any two values that overlap or begin alike, neither hides the other" {
+  contents = tangled.flat_map(left => tangled.map(right => "{left}{right}\n{left}-{right}"))
+  for first in tangled {
+    for second in tangled {
+      if first != second { expect_modeled_copies([first, second], contents) }
+    }
+  }
+}
+
+test "each of several tangled values gets its own copies, in each file" (
+  picks: List<u8>,
+  files: List<List<u8>>,
+) {
+  values = Set.of(picks.map(pick => copy tangled[Int(pick) % tangled.size])).keys()
+  pieces = tangled + fragments
+  expect_modeled_copies(
+    values,
+    files.map(file => file.map(pick => copy pieces[Int(pick) % pieces.size]).join("")),
+  )
+}
+
+test "tangled values that are new in a snapshot are kept apart, and found in its earlier files" {
+  (settings, script) = (tangled.map(value => "PW='{value}'").join("\n"), tangled.join("\n"))
+  scan = scan_of([script, settings])
+  expect scan.new_reasons.size == tangled.size
+  expect scan.copies.map(lines_by_file)
+    == tangled.map(value => modeled_copies([script, settings], value))
+}
+
+test "a snapshot with too many values, or too many bytes of them, is refused" {
+  lines = List.filled_by(5_001, i => "pw=tulip{i.zero_pad(4)}")
+  full = scan_of([lines[..5_000].join("\n")])
+  expect full.copies.size == 5_000
+  expect scan_of([lines[5_000]], full.secrets) fails error.Error { status: 422, .. }
+
+  large = scan_of(["pw=a{"b".repeat((1 << 20) - 5)}"])
+  expect scan_of(["pw=rose"], large.secrets).copies.size == 2
+  expect scan_of(["pw=tulip"], large.secrets) fails error.Error { status: 422, .. }
+}
