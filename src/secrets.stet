@@ -21,6 +21,9 @@ pub fn Secrets.new() -> Secrets { Secrets {} }
 // package.stet lets only the vault call this.
 pub fn Secrets.expose(self) -> [Text] { @values }
 
+// The same for claims, which never run.
+pub spec fn Secrets.all(self) -> [Text] { @values }
+
 pub fn Secrets.count(self) -> Int { @values.size }
 
 pub fn Secrets.size_of(self, index: Int) -> Int { @values[index].size }

@@ -2,6 +2,7 @@
 // that the project has ever had, even where nothing marks that copy as a secret.
 import error
 import ../secrets { Secrets }
+import ./copy_rule { holds_copy, is_copy_at }
 import ./detect { Finding, Reason }
 import ./excerpt
 import ./syntax { Span }
@@ -27,7 +28,28 @@ pub data Scan {
   copies: List<Copies>,       // One for each value.
 }
 
+// Whether `copies` has every file that holds a copy of the value, and none that lacks its bytes.
+pub spec fn lists_files(copies: Copies, value: [u8], files: [File]) -> Bool {
+  (every file in files {
+    if holds_copy(file.content, value) { copies.has(file.path) }
+  })
+    and every path, _ in copies {
+      any file in files { file.path == path and file.content.bytes.contains(value) }
+    }
+}
+
 pub fn run(take known: Secrets, files: [File]) -> Scan {
+  // A value keeps its index, which is what ties it to its credential.
+  claim if succeeds {
+    (old known).all().is_prefix_of(result.secrets.all())
+      and result.secrets.count() == (old known).count() + result.new_reasons.size
+  }
+
+  claim if succeeds {
+    result.copies.size == result.secrets.count()
+      and every i, value in result.secrets.all() { lists_files(result.copies[i], value, files) }
+  }
+
   var scan = Scan { secrets: known, new_reasons: [], copies: [] }
   findings = files.map(file => detect.findings_in(file.path, file.content))
 
@@ -51,7 +73,15 @@ pub fn run(take known: Secrets, files: [File]) -> Scan {
 
   scan.copies = List.filled(scan.secrets.count(), Map())
   var room = max_copies
-  for at, file in files { scan.add_copies(file, findings[at], edit room) }
+  for at, file in files {
+    invariant scan.copies.size == scan.secrets.count()
+    invariant every i, value in scan.secrets.all() {
+      lists_files(scan.copies[i], value, files[..at])
+    }
+
+    scan.add_copies(file, findings[at], edit room)
+  }
+
   scan
 }
 
@@ -60,6 +90,11 @@ pub fn too_many() -> error.Error {
 }
 
 fn Scan.learn(edit self, file: File, found: Finding) {
+  claim (old @secrets).all().is_prefix_of(@secrets.all())
+  claim if succeeds {
+    @secrets.count() - @new_reasons.size == (old @secrets).count() - old @new_reasons.size
+  }
+
   count = @secrets.count()
   @secrets.add(found.span.text(file.content).utf8() else panic("ASCII marks a value's ends"))
   if @secrets.count() == count { return }
@@ -68,35 +103,97 @@ fn Scan.learn(edit self, file: File, found: Finding) {
 }
 
 fn secret_bytes(known: Secrets, content: [u8]) -> List<Bool> {
+  claim result.size == content.size
+  claim every value in known.all() {
+    every at in 0..content.size {
+      if appears_at(content, value, at) { result[at] }
+    }
+  }
+
   var is_secret = List<Bool>(), end = 0
   for at in 0..content.size {
-    for value in known.beginning(content[at..]) { end = max(end, at + known.size_of(value)) }
+    invariant is_secret.size == at
+    invariant every value in known.all() {
+      every earlier in 0..at {
+        if appears_at(content, value, earlier) { is_secret[earlier] }
+      }
+    }
+
+    here = known.beginning(content[at..])
+    for done, value in here {
+      invariant done == 0 or end > at
+
+      end = max(end, at + known.size_of(value))
+    }
+
     is_secret.push(at < end)
   }
 
   is_secret
 }
 
+// No file is dropped, and the only one that may be added is this one, if it has the value's bytes.
+spec fn adds_at_most(earlier: Copies, later: Copies, file: File, value: [u8]) -> Bool {
+  (every path, _ in earlier { later.has(path) }) and every path, _ in later {
+    earlier.has(path) or (path == file.path and file.content.bytes.contains(value))
+  }
+}
+
 fn Scan.add_copies(edit self, file: File, findings: [Finding], edit room: Int) {
+  proved require @copies.size == @secrets.count()
+  claim @copies.size == old @copies.size
+  claim every i, value in @secrets.all() {
+    if succeeds and holds_copy(file.content, value) { @copies[i].has(file.path) }
+  }
+
+  claim every i, value in @secrets.all() { adds_at_most((old @copies)[i], @copies[i], file, value) }
+
   content = file.content.bytes
   is_secret = secret_bytes(@secrets, content)
   detected = Set.of(findings.map(found => found.span))
   var line = 1
   for at, byte in content {
+    invariant every i, value in @secrets.all() {
+      every earlier in 0..at {
+        if is_copy_at(content, value, earlier) { @copies[i].has(file.path) }
+      }
+    }
+
+    invariant @copies.size == old @copies.size
+    invariant every i, value in @secrets.all() {
+      adds_at_most((old @copies)[i], @copies[i], file, value)
+    }
+
     if byte == '\n' { line += 1 }
     if not is_secret[at] { continue }
-    for value in @secrets.beginning(content[at..]) {
-      span = Span { start: at, end: at + @secrets.size_of(value) }
+    here = @secrets.beginning(content[at..])
+    spec so_far = @copies
+    for done, index in here {
+      invariant @copies.size == old @copies.size
+      invariant every i, value in @secrets.all() {
+        adds_at_most(so_far[i], @copies[i], file, value)
+      }
+
+      invariant every i, value in @secrets.all() {
+        if here[..done].has(i) and is_copy_at(content, value, at) { @copies[i].has(file.path) }
+      }
+
+      prove appears_at(content, @secrets.all()[index], at)
+      prove content.contains(@secrets.all()[index])
+      span = Span { start: at, end: at + @secrets.size_of(index) }
       if is_coincidence(content, span) and not detected.has(span) { continue }
       if room == 0 { fail too_many() }
       room -= 1
       sighting = Sighting { line, excerpt: excerpt.around(content, is_secret, span) }
-      @copies[value].get_or_insert(file.path, []).push(sighting)
+      @copies[index].get_or_insert(file.path, []).push(sighting)
     }
   }
 }
 
 fn is_coincidence(content: [u8], span: Span) -> Bool {
+  proved require 0 <= span.start <= span.end <= content.size
+  claim result == not copy_rule.counts(content, span.start, span.end)
+
   if span.end - span.start >= min_size_inside_word { return false }
   is_word_byte_at(content, span.end)
     or (is_word_byte_at(content, span.start - 1)
