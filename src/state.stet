@@ -88,12 +88,14 @@ fn acting_role(before: State, after: State, project: Str, member: Str) -> Role? 
   }
 }
 
-// Whether `later` still has each stay, with at most its end filled in.
-fn keeps_history(earlier: Credential, later: Credential) -> Bool {
+// Whether `later` still has each stay, with at most its end filled in by a snapshot that's new.
+fn keeps_history(earlier: Credential, later: Credential, earlier_snapshots: Int) -> Bool {
   for at, stay in earlier.stays {
     kept = later.stays.get(at) else return false
     if kept.path != stay.path or kept.absent_before != stay.absent_before { return false }
-    if not stay.is_current() and kept.gone_in != stay.gone_in { return false }
+    has_just_ended =
+      stay.is_current() and kept.gone_in is some(gone) and gone.number > earlier_snapshots
+    if kept.gone_in != stay.gone_in and not has_just_ended { return false }
   }
 
   true
@@ -140,10 +142,39 @@ pub State is saved_state.Stored {
       reader = private_rows.read_as(project)
       earlier = old_row?.read(reader) else return true
       later = new_row?.read(reader) else return not projects.has(project)
-      keeps_history(earlier, later)
+      keeps_history(earlier, later, before.snapshots.count_under(project))
     })
 
     tx.guard_rule("a credential's history lasts as long as its project", has_history)
+
+    has_grants = grants.all_changes(before.grants, ((project, _), old_row, new_row) => {
+      reader = private_rows.read_as(project)
+      earlier = old_row?.read(reader) else return true
+      later = new_row?.read(reader) else return not projects.has(project)
+      later == earlier or later == Grant { ..earlier, is_withdrawn: true }
+    })
+
+    tx.guard_rule("a grant lasts as long as its project, and can only be withdrawn", has_grants)
+
+    counts_snapshots = grants.all_changes(before.grants, ((project, _), old_row, new_row) => {
+      grant = new_row?.read(private_rows.read_as(project)) else return true
+      old_row is not none or grant.snapshots_before == snapshots.count_under(project)
+    })
+
+    tx.guard_rule("a new grant says how many snapshots came before it", counts_snapshots)
+
+    has_snapshots = snapshots.all_changes(
+      before.snapshots,
+      ((project, _), old_row, _) => old_row is none or not projects.has(project),
+    )
+    tx.guard_rule("a snapshot lasts as long as its project, unchanged", has_snapshots)
+
+    // Without its vault, a project would look for no leftovers and mask nothing.
+    has_vault = vaults.all_changes(
+      before.vaults,
+      (project, _, new_row) => new_row is not none or not projects.has(project),
+    )
+    tx.guard_rule("a vault lasts as long as its project", has_vault)
 
     tx.guard_rule(
       "a project has a limited number of grants",

@@ -4,6 +4,7 @@
 import ./credential { Stamp, Stay }
 
 const first_day = time.date(Moment.epoch())
+const second_day = time.date(Moment.epoch() + 24h)
 
 fn add_project(edit state: State, project: Str, client: Str) {
   state.projects.insert(project, Private(project, Project { name: "Shop" }))
@@ -18,27 +19,27 @@ fn put_credential(edit state: State, path: Str, gone_in: Stamp? = none) {
   }))
 }
 
-fn add_grant(edit state: State, number: Int) {
-  grant = Grant {
-    contractor: "Bob",
-    folder: ".",
-    from: first_day,
-    until: none,
-    snapshots_before: 0,
-  }
-
-  state.grants.insert(("shop", "{number}"), Private("shop", grant))
+fn bob() -> Grant {
+  Grant { contractor: "Bob", folder: ".", from: first_day, until: none, snapshots_before: 0 }
 }
 
-fn add_snapshot(edit state: State, number: Int) {
+fn add_grant(edit state: State, number: Int, take grant: Grant = bob()) {
+  state.grants.put(("shop", "{number}"), Private("shop", grant))
+}
+
+fn add_vault(edit state: State, sealed: Str = "") {
+  state.vaults.put("shop", Private("shop", Vault { sealed }))
+}
+
+fn add_snapshot(edit state: State, number: Int, taken_on: Date = first_day) {
   snapshot = Snapshot {
-    taken_on: first_day,
+    taken_on,
     received_at: Moment.epoch(),
     file_count: 0,
     tally: Tally { new: 0 },
   }
 
-  state.snapshots.insert(("shop", number), Private("shop", snapshot))
+  state.snapshots.put(("shop", number), Private("shop", snapshot))
 }
 
 // Cleo is the client of the project "shop", and Fay is its freelancer.
@@ -50,8 +51,20 @@ fn shop() -> State {
   state
 }
 
+// The same with a grant, and then a snapshot and its vault.
+fn busy_shop() -> State {
+  var state = shop()
+  add_grant(edit state, 1)
+  add_snapshot(edit state, 1)
+  add_vault(edit state)
+  state
+}
+
 fn is_allowed(user_id: Str, make_edit: fn(edit State)) -> Bool {
-  before = shop()
+  is_allowed_from(shop(), user_id, make_edit)
+}
+
+fn is_allowed_from(before: State, user_id: Str, make_edit: fn(edit State)) -> Bool {
   var after = copy before, tx = saved_state.fake_tx(user_id, Moment.epoch())
   make_edit(edit after)
   saved_state.run_rules(before, after, edit tx)
@@ -93,8 +106,7 @@ test "only the client says who had access" {
 test "only its team changes a project's register" {
   (user, is_on_team) = each(("cleo", true), ("fay", true), ("sam", false))
   expect is_allowed(user, state => add_snapshot(edit state, 1)) == is_on_team
-  expect is_allowed(user, state => state.vaults.put("shop", Private("shop", Vault { sealed: "" })))
-    == is_on_team
+  expect is_allowed(user, state => add_vault(edit state)) == is_on_team
   expect is_allowed(user, state => put_credential(edit state, ".env", Stamp {
     number: 2,
     taken_on: first_day,
@@ -104,6 +116,62 @@ test "only its team changes a project's register" {
 test "a credential's history lasts as long as its project" {
   expect not is_allowed("cleo", state => put_credential(edit state, "elsewhere"))
   expect not is_allowed("cleo", state => state.credentials.remove(("shop", 1)))
+}
+
+test "a stay ends once, and only in a new snapshot" {
+  (first, second) =
+    (Stamp { number: 1, taken_on: first_day }, Stamp { number: 2, taken_on: second_day })
+  var before = busy_shop()
+  expect not is_allowed_from(before, "fay", state => put_credential(edit state, ".env", first))
+  expect is_allowed_from(before, "fay", state => put_credential(edit state, ".env", second))
+
+  put_credential(edit before, ".env", second)
+  other_end: Stamp? = each(none, some(Stamp { ..second, taken_on: first_day }))
+  expect not is_allowed_from(before, "fay", state => put_credential(edit state, ".env", other_end))
+}
+
+test "a grant lasts as long as its project, and can only be withdrawn" {
+  edited = each(
+    Grant { ..bob(), contractor: "Eve" },
+    Grant { ..bob(), folder: "web" },
+    Grant { ..bob(), from: second_day },
+    Grant { ..bob(), until: first_day },
+    Grant { ..bob(), snapshots_before: 1 },
+    Grant { ..bob(), contractor: "Eve", is_withdrawn: true },
+  )
+  withdrawn = Grant { ..bob(), is_withdrawn: true }
+  var before = busy_shop()
+  expect not is_allowed_from(before, "cleo", state => add_grant(edit state, 1, edited))
+  expect not is_allowed_from(before, "cleo", state => state.grants.remove(("shop", "1")))
+  expect is_allowed_from(before, "cleo", state => add_grant(edit state, 1, withdrawn))
+
+  add_grant(edit before, 1, withdrawn)
+  expect not is_allowed_from(before, "cleo", state => add_grant(edit state, 1))
+}
+
+test "a new grant says how many snapshots came before it" {
+  snapshots_before = each(0, 1, 2)
+  grant = Grant { ..bob(), snapshots_before }
+  expect is_allowed_from(busy_shop(), "cleo", state => add_grant(edit state, 2, grant))
+    == (snapshots_before == 1)
+}
+
+test "snapshots and the vault last as long as their project" {
+  before = busy_shop()
+  expect not is_allowed_from(before, "cleo", state => state.snapshots.remove(("shop", 1)))
+  expect not is_allowed_from(before, "cleo", state => add_snapshot(edit state, 1, second_day))
+  expect not is_allowed_from(before, "cleo", state => state.vaults.remove("shop"))
+  expect is_allowed_from(before, "cleo", state => add_snapshot(edit state, 2))
+  expect is_allowed_from(before, "cleo", state => add_vault(edit state, "more values"))
+  expect is_allowed_from(before, "cleo", state => state.remove_project("shop"))
+}
+
+test "deleting a project deletes its whole record" {
+  var state = busy_shop()
+  state.remove_project("shop")
+  State { projects, seats, grants, vaults, snapshots, credentials } = state
+  expect projects.size() + seats.size() + grants.size() == 0
+  expect vaults.size() + snapshots.size() + credentials.size() == 0
 }
 
 test "a project has at most 1,000 grants and 5,000 snapshots" {
