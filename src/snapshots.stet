@@ -6,7 +6,7 @@ import server/http { Created, Reply, Request, Response, SignedIn }
 import server/private_rows { Private }
 import server/verbs { Verbs }
 import ./access { Viewer }
-import ./credential { Credential, Stamp }
+import ./credential { Credential, Stamp, keeps_stays }
 import ./paths { ProjectPath }
 import ./scanning/scan { Scan }
 import ./state { database, Snapshot, State, Tally }
@@ -111,6 +111,19 @@ fn update_credentials(
   old_count = found.copies.size - found.new_reasons.size
   var tally = Tally { new: found.new_reasons.size }, copies_on_record = 0
   for index, copies in found.copies {
+    invariant every key: (Text, Int) {
+      if key.0 != project or not (1 <= key.1 <= index) {
+        identical(state.credentials.row(key), (old state).credentials.row(key))
+      }
+    }
+
+    invariant every id: Int {
+      if (old state).credential(project, id) is some(earlier) {
+        state.credential(project, id) is some(later)
+          and keeps_stays(earlier.stays, later.stays, stamp)
+      }
+    }
+
     saved = state.credentials.get((project, index + 1)).map(row => viewer.open(row))
     var credential = saved else Credential { reason: found.new_reasons[index - old_count] }
     credential.observe(copies, stamp, previous)

@@ -3,7 +3,7 @@ import time { Date }
 import server/private_rows { Private }
 import server/saved_state { Tx }
 import server/store
-import ./credential { Credential, Presence }
+import ./credential { Credential, Presence, Stay }
 import ./exposure { Grant }
 
 const max_projects_per_client = 10
@@ -58,6 +58,10 @@ pub const database = saved_state.Database<State>.new()
 
 pub fn State.role(self, project: Str, member: Str) -> Role? { @seats.get((project, member)) }
 
+pub spec fn State.credential(self, project: Str, id: Int) -> Credential? {
+  @credentials.row((project, id))?.read(private_rows.read_as(project))
+}
+
 pub fn State.remove_project(edit self, project: Str) {
   // A new table won't compile until it's listed here.
   State { projects: _, seats: _, grants: _, vaults: _, snapshots: _, credentials: _ } = self
@@ -81,24 +85,22 @@ pub fn State.remove_member(edit self, edit tx: Tx, _member_id: Str) {
 
 // The role in which a member makes a change. A new project has no earlier team to ask.
 fn acting_role(before: State, after: State, project: Str, member: Str) -> Role? {
-  if before.projects.has(project) {
-    before.role(project, member)
-  } else {
-    after.role(project, member)
-  }
+  if before.role(project, member) is some(role) { return role }
+  if before.projects.has(project) { none } else { after.role(project, member) }
 }
 
 // Whether `later` still has each stay, with at most its end filled in by a snapshot that's new.
 fn keeps_history(earlier: Credential, later: Credential, earlier_snapshots: Int) -> Bool {
-  for at, stay in earlier.stays {
-    kept = later.stays.get(at) else return false
-    if kept.path != stay.path or kept.absent_before != stay.absent_before { return false }
-    has_just_ended =
-      stay.is_current() and kept.gone_in is some(gone) and gone.number > earlier_snapshots
-    if kept.gone_in != stay.gone_in and not has_just_ended { return false }
-  }
+  earlier.stays.size <= later.stays.size
+    and every at, stay in earlier.stays { keeps_stay(stay, later.stays[at], earlier_snapshots) }
+}
 
-  true
+fn keeps_stay(earlier: Stay, later: Stay, earlier_snapshots: Int) -> Bool {
+  has_just_ended =
+    earlier.gone_in is none and later.gone_in is some(gone) and gone.number > earlier_snapshots
+  later.path == earlier.path
+    and later.absent_before == earlier.absent_before
+    and (later.gone_in == earlier.gone_in or has_just_ended)
 }
 
 pub State is saved_state.Stored {
@@ -113,19 +115,23 @@ pub State is saved_state.Stored {
       before.projects,
       (project, _, _) => acting_role(before, after, project, user) == :client,
     )
-    tx.guard_rule("only its client makes or deletes a project", by_client)
+    kept_by_client = tx.keeps_rule("only its client makes or deletes a project", by_client)
+    proved require kept_by_client
 
     seated_by_client = seats.all_changes(before.seats, ((project, member), _, role) => {
       acting_role(before, after, project, user) == :client or (member == user and role is none)
     })
 
-    tx.guard_rule("only the client changes the team, though anyone may leave", seated_by_client)
+    kept_seated_by_client =
+      tx.keeps_rule("only the client changes the team, though anyone may leave", seated_by_client)
+    proved require kept_seated_by_client
 
     granted_by_client = grants.all_changes(
       before.grants,
       ((project, _), _, _) => acting_role(before, after, project, user) == :client,
     )
-    tx.guard_rule("only the client says who had access", granted_by_client)
+    kept_granted_by_client = tx.keeps_rule("only the client says who had access", granted_by_client)
+    proved require kept_granted_by_client
 
     by_team = vaults.all_changes(
       before.vaults,
@@ -136,7 +142,8 @@ pub State is saved_state.Stored {
         before.credentials,
         (key, _, _) => before.seats.has((key.0, user)),
       )
-    tx.guard_rule("only its team changes a project's register", by_team)
+    kept_by_team = tx.keeps_rule("only its team changes a project's register", by_team)
+    proved require kept_by_team
 
     has_history = credentials.all_changes(before.credentials, ((project, _), old_row, new_row) => {
       reader = private_rows.read_as(project)
@@ -145,7 +152,9 @@ pub State is saved_state.Stored {
       keeps_history(earlier, later, before.snapshots.count_under(project))
     })
 
-    tx.guard_rule("a credential's history lasts as long as its project", has_history)
+    kept_has_history =
+      tx.keeps_rule("a credential's history lasts as long as its project", has_history)
+    proved require kept_has_history
 
     has_grants = grants.all_changes(before.grants, ((project, _), old_row, new_row) => {
       reader = private_rows.read_as(project)
@@ -154,27 +163,34 @@ pub State is saved_state.Stored {
       later == earlier or later == Grant { ..earlier, is_withdrawn: true }
     })
 
-    tx.guard_rule("a grant lasts as long as its project, and can only be withdrawn", has_grants)
+    kept_has_grants =
+      tx.keeps_rule("a grant lasts as long as its project, and can only be withdrawn", has_grants)
+    proved require kept_has_grants
 
     counts_snapshots = grants.all_changes(before.grants, ((project, _), old_row, new_row) => {
       grant = new_row?.read(private_rows.read_as(project)) else return true
       old_row is not none or grant.snapshots_before == snapshots.count_under(project)
     })
 
-    tx.guard_rule("a new grant says how many snapshots came before it", counts_snapshots)
+    kept_counts_snapshots =
+      tx.keeps_rule("a new grant says how many snapshots came before it", counts_snapshots)
+    proved require kept_counts_snapshots
 
     has_snapshots = snapshots.all_changes(
       before.snapshots,
       ((project, _), old_row, _) => old_row is none or not projects.has(project),
     )
-    tx.guard_rule("a snapshot lasts as long as its project, unchanged", has_snapshots)
+    kept_has_snapshots =
+      tx.keeps_rule("a snapshot lasts as long as its project, unchanged", has_snapshots)
+    proved require kept_has_snapshots
 
     // Without its vault, a project would look for no leftovers and mask nothing.
     has_vault = vaults.all_changes(
       before.vaults,
       (project, _, new_row) => new_row is not none or not projects.has(project),
     )
-    tx.guard_rule("a vault lasts as long as its project", has_vault)
+    kept_has_vault = tx.keeps_rule("a vault lasts as long as its project", has_vault)
+    proved require kept_has_vault
 
     tx.guard_rule(
       "a project has a limited number of grants",

@@ -1,7 +1,7 @@
 // These tests break each rule in `State.rules` on purpose. The routes never do, so nothing else
 // would notice if a rule were weakened or removed.
 
-import ./credential { Stamp, Stay }
+import ./credential { Stamp }
 
 const first_day = time.date(Moment.epoch())
 const second_day = time.date(Moment.epoch() + 24h)
