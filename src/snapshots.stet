@@ -117,10 +117,9 @@ fn update_credentials(
       }
     }
 
-    invariant every id: Int {
-      if (old state).credential(project, id) is some(earlier) {
-        state.credential(project, id) is some(later)
-          and keeps_stays(earlier.stays, later.stays, stamp)
+    invariant every key: (Text, Int) {
+      if (old state).credential(key) is some(earlier) {
+        state.credential(key) is some(later) and keeps_stays(earlier.stays, later.stays, stamp)
       }
     }
 

@@ -5,6 +5,7 @@ import server/saved_state { Tx }
 import server/store
 import ./credential { Credential, Presence, Stay }
 import ./exposure { Grant }
+import ./record
 
 const max_projects_per_client = 10
 const max_team_size = 50
@@ -58,11 +59,14 @@ pub const database = saved_state.Database<State>.new()
 
 pub fn State.role(self, project: Str, member: Str) -> Role? { @seats.get((project, member)) }
 
-pub spec fn State.credential(self, project: Str, id: Int) -> Credential? {
-  @credentials.row((project, id))?.read(private_rows.read_as(project))
+pub spec fn State.credential(self, key: (Text, Int)) -> Credential? {
+  @credentials.row(key)?.read(private_rows.read_as(key.0))
 }
 
 pub fn State.remove_project(edit self, project: Str) {
+  claim record.only_removes_projects(old self, self)
+  claim @projects.differs_only_at(old @projects, project) and @projects.row(project) is none
+
   // A new table won't compile until it's listed here.
   State { projects: _, seats: _, grants: _, vaults: _, snapshots: _, credentials: _ } = self
   @projects.remove(project)
@@ -76,6 +80,8 @@ pub fn State.remove_project(edit self, project: Str) {
 // A client's projects go with their account. The library calls this as the member who has left.
 pub fn State.remove_member(edit self, edit tx: Tx, _member_id: Str) {
   for (key, role) in @seats.all_with_key(it => it.member, tx.user_id).to_list() {
+    invariant record.only_removes_projects(old self, self)
+
     match role {
       :client => @remove_project(key.0)
       :freelancer => @seats.remove(key)
@@ -218,5 +224,10 @@ pub State is saved_state.Stored {
       seats.count_by(it => it.client, user) <= max_projects_per_client,
       message: "You have too many projects.",
     )
+
+    // record.stet shows from this that no change clears anyone who could have seen a credential.
+    if not tx.skips_proof {
+      proved require record.is_kept(before, after)
+    }
   }
 }
