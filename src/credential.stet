@@ -98,17 +98,20 @@ pub spec fn keeps_stays(earlier: [Stay], later: [Stay], snapshot: Stamp) -> Bool
   }
 }
 
+// Its current stays are in just the files that have these copies.
+pub spec fn Credential.is_in_just(self, copies: Copies) -> Bool {
+  (every path, _ in copies {
+    any stay in @stays { stay.path == path and stay.gone_in is none }
+  })
+    and every stay in @stays {
+      if stay.gone_in is none { copies.has(stay.path) }
+    }
+}
+
 // Takes in the copies that a new snapshot has, which may be none.
 pub fn Credential.observe(edit self, copies: Copies, snapshot: Stamp, previous: Stamp?) {
   claim keeps_stays(old @stays, @stays, snapshot)
-  claim every path, _ in copies {
-    any stay in @stays { stay.path == path and stay.gone_in is none }
-  }
-
-  claim every stay in @stays {
-    if stay.gone_in is none { copies.has(stay.path) }
-  }
-
+  claim @is_in_just(copies)
   claim @is_closed() == (copies.is_empty() and old @checklist.revoke is not none)
 
   // What brought the value back may have brought its account back too.

@@ -7,8 +7,8 @@ import server/private_rows { Private }
 import server/verbs { Verbs }
 import ./access { Viewer }
 import ./credential { Credential, Stamp, keeps_stays }
-import ./paths { ProjectPath }
-import ./scanning/scan { Scan }
+import ./scanning/copy_rule { holds_copy }
+import ./scanning/scan { File, Scan }
 import ./state { database, Snapshot, State, Tally }
 import ./vault
 
@@ -42,20 +42,18 @@ fn list(caller: SignedIn<Text>, request: Request, project: Str) -> SnapshotList 
   })
 }
 
-data NewFile { path: ProjectPath, content: Text }
-data NewSnapshot is Json { files: List<NewFile>, taken_on: Date? }
+data NewSnapshot is Json { files: List<File>, taken_on: Date? }
 
 fn submit(caller: SignedIn<Text>, request: Request, project: Str, new: NewSnapshot) -> Response {
   earlier = database.state()
   known = vault.open(earlier, access.viewer_for(earlier, caller, project))
   count = earlier.snapshots.count_under(project)
 
-  files = new.files.map(file => scan.File { path: file.path, content: file.content })
-  if Set.of(files.map(file => copy file.path)).size < files.size {
+  if Set.of(new.files.map(file => copy file.path)).size < new.files.size {
     fail error.bad_request("Two files have the same path.")
   }
 
-  found = request.compute(() => scan.run(known, files))
+  found = request.compute(() => scan.run(known, new.files))
   new_vault = if found.new_reasons.is_empty() {
     none
   } else {
@@ -70,23 +68,73 @@ fn submit(caller: SignedIn<Text>, request: Request, project: Str, new: NewSnapsh
       fail error.conflict("Another snapshot came first. Send this one again.", code: "overtaken")
     }
 
-    previous = state.snapshots.get((project, count))
-      .map(row => Stamp { number: count, taken_on: viewer.open(row).taken_on })
-    stamp = Stamp { number: count + 1, taken_on: new.taken_on else time.date(tx.now) }
-    check_date(stamp.taken_on, previous, time.date(tx.now))
-
-    tally = update_credentials(edit state, viewer, found, stamp, previous)
-    snapshot = Snapshot {
-      taken_on: stamp.taken_on,
-      received_at: tx.now,
-      file_count: files.size,
-      tally,
-    }
-
-    state.snapshots.insert((project, stamp.number), Private(project, snapshot))
     if new_vault is some(sealed) { state.vaults.put(project, Private(project, sealed)) }
-    Created(view(stamp.number, snapshot)).respond()
+    Created(save(edit state, viewer, new, found, tx.now)).respond()
   })
+}
+
+fn save(
+  edit state: State,
+  viewer: Viewer,
+  new: NewSnapshot,
+  found: Scan,
+  now: Moment,
+) -> SnapshotView {
+  proved require found.is_of(new.files)
+
+  // Each credential gets the copies of its own value, from the files that were sent.
+  claim every key: (Text, Int) {
+    if succeeds
+        and key.0 == viewer.project()
+        and found.secrets.all().get(key.1 - 1) is some(value) {
+      state.credential(key) is some(credential) and follows(credential, value, new.files)
+    }
+  }
+
+  // No credential is left closed while one of those files holds its value.
+  claim every key: (Text, Int) {
+    if succeeds
+        and key.0 == viewer.project()
+        and found.secrets.all().get(key.1 - 1) is some(value)
+        and state.credential(key) is some(credential)
+        and credential.is_closed() {
+      every file in new.files { not holds_copy(file.content, value) }
+    }
+  }
+
+  project = viewer.project()
+  count = state.snapshots.count_under(project)
+  previous = state.snapshots.get((project, count))
+    .map(row => Stamp { number: count, taken_on: viewer.open(row).taken_on })
+  stamp = Stamp { number: count + 1, taken_on: new.taken_on else time.date(now) }
+  check_date(stamp.taken_on, previous, time.date(now))
+
+  tally = update_credentials(edit state, viewer, found, stamp, previous)
+  snapshot = Snapshot {
+    taken_on: stamp.taken_on,
+    received_at: now,
+    file_count: new.files.size,
+    tally,
+  }
+
+  state.snapshots.insert((project, stamp.number), Private(project, snapshot))
+  view(stamp.number, snapshot)
+}
+
+// The credential is on record in each file that holds its value, and in none that lacks it.
+spec fn follows(credential: Credential, value: [u8], files: [File]) -> Bool {
+  (every file in files {
+    if holds_copy(file.content, value) {
+      any stay in credential.stays { stay.path == file.path and stay.gone_in is none }
+    }
+  })
+    and every stay in credential.stays {
+      if stay.gone_in is none {
+        any file in files {
+          file.path == stay.path and file.content.bytes.contains(value)
+        }
+      }
+    }
 }
 
 fn check_date(taken_on: Date, previous: Stamp?, today: Date) {
@@ -107,6 +155,12 @@ fn update_credentials(
   stamp: Stamp,
   previous: Stamp?,
 ) -> Tally {
+  claim every key: (Text, Int) {
+    if succeeds and key.0 == viewer.project() and found.copies.get(key.1 - 1) is some(copies) {
+      state.credential(key) is some(credential) and credential.is_in_just(copies)
+    }
+  }
+
   project = viewer.project()
   old_count = found.copies.size - found.new_reasons.size
   var tally = Tally { new: found.new_reasons.size }, copies_on_record = 0
@@ -120,6 +174,12 @@ fn update_credentials(
     invariant every key: (Text, Int) {
       if (old state).credential(key) is some(earlier) {
         state.credential(key) is some(later) and keeps_stays(earlier.stays, later.stays, stamp)
+      }
+    }
+
+    invariant every key: (Text, Int) {
+      if key.0 == project and 1 <= key.1 <= index {
+        state.credential(key) is some(done) and done.is_in_just(found.copies[key.1 - 1])
       }
     }
 

@@ -1,6 +1,7 @@
 // Scans a snapshot. It learns the new values first, and then looks for every copy of every value
 // that the project has ever had, even where nothing marks that copy as a secret.
 import error
+import ../paths { ProjectPath }
 import ../secrets { Secrets }
 import ./copy_rule { holds_copy, is_copy_at }
 import ./detect { Finding, Reason }
@@ -16,7 +17,7 @@ const min_size_inside_word = 8
 const word_bytes = ascii_set_where(c => c is 'a'..='z' | 'A'..='Z' | '0'..='9')
 const hex_digits = ascii_set("0123456789abcdefABCDEF")
 
-pub data File { path: Text, content: Text }
+pub data File { path: ProjectPath, content: Text }
 pub data Sighting { line: Int, excerpt: Text }
 
 // The copies of one value, by the path of their file.
@@ -29,13 +30,18 @@ pub data Scan {
 }
 
 // Whether `copies` has every file that holds a copy of the value, and none that lacks its bytes.
-pub spec fn lists_files(copies: Copies, value: [u8], files: [File]) -> Bool {
+spec fn lists_files(copies: Copies, value: [u8], files: [File]) -> Bool {
   (every file in files {
     if holds_copy(file.content, value) { copies.has(file.path) }
   })
     and every path, _ in copies {
       any file in files { file.path == path and file.content.bytes.contains(value) }
     }
+}
+
+pub spec fn Scan.is_of(self, files: [File]) -> Bool {
+  @copies.size == @secrets.all().size
+    and every i, value in @secrets.all() { lists_files(@copies[i], value, files) }
 }
 
 pub fn run(take known: Secrets, files: [File]) -> Scan {
@@ -45,10 +51,7 @@ pub fn run(take known: Secrets, files: [File]) -> Scan {
       and result.secrets.count() == (old known).count() + result.new_reasons.size
   }
 
-  claim if succeeds {
-    result.copies.size == result.secrets.count()
-      and every i, value in result.secrets.all() { lists_files(result.copies[i], value, files) }
-  }
+  claim if succeeds { result.is_of(files) }
 
   var scan = Scan { secrets: known, new_reasons: [], copies: [] }
   findings = files.map(file => detect.findings_in(file.path, file.content))
