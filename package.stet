@@ -8,3 +8,8 @@ limits src/main.stet
   may edit ($DATA or data) including $MORE_DATA
   only src/vault may use src/secrets.Secrets.expose
   nobody may use saved_state.Tx.skip_proof
+  // Masking with any other `Secrets`, such as an empty one, would hide nothing.
+  only src/vault may use src/secrets.Secrets.new
+  only src/vault may use keys
+  // These would let a refusal repeat text that was sent or stored.
+  nobody may use error.any_text, error.check_field, error.with_field, error.with_problems

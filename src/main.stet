@@ -27,6 +27,7 @@ import ./accounts
 import ./grants
 import ./projects
 import ./register
+import ./secrets
 import ./snapshots
 import ./state { database }
 import ./vault
@@ -37,6 +38,9 @@ claim never uses private_rows.read_as except [
   access.writer_for,
   state.State.rules,
 ]
+
+// A value leaves `Secrets` only to be encrypted.
+claim never uses secrets.Secrets.expose except [vault.seal]
 
 fn add_routes(edit router: http.Router<Text>) {
   accounts.add_routes(edit router)

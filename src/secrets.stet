@@ -88,6 +88,11 @@ const min_size_for_hint = 20
 // The end of a long value, as providers show it in their lists of keys. A short one shows nothing.
 pub fn Secrets.hint(self, index: Int) -> Redacted {
   claim every value in @values { not result.text.contains(value) }
+  claim if @values[index].char_count() < 20 {
+    result.text == "***"
+  } else {
+    result == @redact("***{@values[index].last_bytes(4)}")
+  }
 
   whole = @values[index]
   @redact(

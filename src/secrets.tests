@@ -18,3 +18,8 @@ test "overlapping values are hidden together" {
 test "a mask never completes another secret" {
   expect knowing(["tulip7", "a***b"]).redact("atulip7b").text == "***"
 }
+
+test "a hint needs 20 characters, and shows at most 4 bytes" {
+  secrets = knowing(["a".repeat(19), "é".repeat(19), "a".repeat(20), "é".repeat(20)])
+  expect [0, 1, 2, 3].map(index => secrets.hint(index).text) == ["***", "***", "***aaaa", "***éé"]
+}
