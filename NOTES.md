@@ -37,7 +37,8 @@ The rest:
 - Of two snapshots that overlap, one may get 409 and has to be sent again. One that repeats an
   `idempotency-key` gets 409 `already_done`.
 - The ranking puts open credentials first, then goes by contractors, and then by files, past or present.
-- Contractors' names that differ only in case or spacing are one contractor.
+- Contractors' names that differ only in case or spacing are one contractor. Any run of whitespace is
+  one space, so `Bob  Ng` is `Bob Ng`, but `BobNg` isn't.
 - A withdrawn grant stops counting, but stays in the list of grants.
 - Anyone on the team may confirm a step or take that back. It keeps the name of whoever was first.
 - Deleting a project, or its client's account, deletes its whole record.

@@ -54,12 +54,22 @@ fn record(caller: SignedIn<Text>, request: Request, project: Str, new: NewGrant)
 
 // "bob" is saved as an earlier "Bob", so that one contractor isn't counted as two.
 fn usual_spelling(name: Str, earlier: [(Text, Grant)]) -> Text {
-  key = unicode.name_key(name)
+  key = contractor_key(name)
   for (_, grant) in earlier {
-    if unicode.name_key(grant.contractor) == key { return grant.contractor }
+    if contractor_key(grant.contractor) == key { return grant.contractor }
   }
 
   name
+}
+
+// `name_key` ignores only the spaces at a name's ends.
+fn contractor_key(name: Str) -> Text {
+  var key = ""
+  for c in unicode.name_key(name).chars {
+    if not c.is_space() { key.push_char(c) } else if not key.ends_with(" ") { key.push(' ') }
+  }
+
+  key
 }
 
 data GrantList is Json { grants: List<GrantView> }

@@ -30,3 +30,17 @@ test "a contractor has one spelling" with scenarios {
     expect cleo.get("{project}/grants").text_at("grants.1.contractor") == "Bob Ng"
   })
 }
+
+test "names that differ only in the spacing between words are one contractor" with scenarios {
+  (name, listed) = each(
+    ("Bob  Ng", "Bob Ng"),
+    ("bob\tng ", "Bob Ng"),
+    ("Bob\u{a0}Ng", "Bob Ng"),
+    ("Bo Bng", "Bo Bng"),
+  )
+  with_server(() => {
+    (cleo, _, project) = set_up_team()
+    for typed in ["Bob Ng", name] { _ = let_read(cleo, project, typed, "app") }
+    expect cleo.get("{project}/grants").text_at("grants.1.contractor") == listed
+  })
+}
