@@ -36,6 +36,7 @@ The rest:
 - Snapshots come oldest first, and none is dated after today. A file that's left out counts as deleted.
 - Of two snapshots that overlap, one may get 409 and has to be sent again. One that repeats an
   `idempotency-key` gets 409 `already_done`.
+- Once someone has left a team, repeating the key of any of their earlier writes gets 409 `already_done`.
 - The ranking puts open credentials first, then goes by contractors, and then by files, past or present.
 - Contractors' names that differ only in case or spacing are one contractor. Any run of whitespace is
   one space, so `Bob  Ng` is `Bob Ng`, but `BobNg` isn't.

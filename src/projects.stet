@@ -103,6 +103,7 @@ fn remove_freelancer(
     }
 
     state.seats.remove((project, member))
+    tx.withhold_stored_responses(member)  // A repeated request isn't checked against the team.
     http.empty(204)
   })
 }

@@ -1,5 +1,5 @@
 import server/scenarios { anonymous }
-import ./scenes { add_project, set_up_team, sign_up, with_server }
+import ./scenes { add_project, mark, send, set_up_team, sign_up, with_server }
 
 test "a project is seen by its team, and nobody else" with scenarios {
   with_server(() => {
@@ -40,5 +40,18 @@ test "a freelancer who leaves or is dismissed is shut out, and the client stays"
     remover = if is_dismissed { cleo } else { fay }
     expect remover.delete("{project}/team/{fay_id}").status() == 204
     expect fay.get(project).status() == 404
+  })
+}
+
+test "a dismissed freelancer can't get a reply again by repeating its key" with scenarios {
+  with_server(() => {
+    (cleo, fay) = (sign_up("cleo"), sign_up("fay").with_header("idempotency-key", "k"))
+    project = add_project(cleo)
+    fay_id = cleo.post("{project}/team", `{"name":"fay"}`).text_at("id")
+    _ = send(cleo, project, [(".env", "PW=tulip7")])
+    expect mark(fay, "{project}/credentials/1", "revoke").status() == 200
+    expect cleo.delete("{project}/team/{fay_id}").status() == 204
+    repeat = mark(fay, "{project}/credentials/1", "revoke")
+    expect repeat.status() == 409 and repeat.text_at("error") == "already_done"
   })
 }
