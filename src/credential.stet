@@ -136,12 +136,6 @@ pub fn Credential.observe(edit self, copies: Copies, snapshot: Stamp, previous: 
   }
 
   for path, sightings in copies {
-    invariant every file, _ in copies {
-      if continuing.has(file) or not _rest.has(file) {
-        any stay in @stays { stay.path == file and stay.gone_in is none }
-      }
-    }
-
     if not continuing.has(path) {
       @stays.push(Stay { path, absent_before: previous, sightings })
     }

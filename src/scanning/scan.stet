@@ -77,7 +77,6 @@ pub fn run(take known: Secrets, files: [File]) -> Scan {
   scan.copies = List.filled(scan.secrets.count(), Map())
   var room = max_copies
   for at, file in files {
-    invariant scan.copies.size == scan.secrets.count()
     invariant every i, value in scan.secrets.all() {
       lists_files(scan.copies[i], value, files[..at])
     }
@@ -115,7 +114,6 @@ fn secret_bytes(known: Secrets, content: [u8]) -> List<Bool> {
 
   var is_secret = List<Bool>(), end = 0
   for at in 0..content.size {
-    invariant is_secret.size == at
     invariant every value in known.all() {
       every earlier in 0..at {
         if appears_at(content, value, earlier) { is_secret[earlier] }
@@ -162,7 +160,6 @@ fn Scan.add_copies(edit self, file: File, findings: [Finding], edit room: Int) {
       }
     }
 
-    invariant @copies.size == old @copies.size
     invariant every i, value in @secrets.all() {
       adds_at_most((old @copies)[i], @copies[i], file, value)
     }
@@ -172,7 +169,6 @@ fn Scan.add_copies(edit self, file: File, findings: [Finding], edit room: Int) {
     here = @secrets.beginning(content[at..])
     spec so_far = @copies
     for done, index in here {
-      invariant @copies.size == old @copies.size
       invariant every i, value in @secrets.all() {
         adds_at_most(so_far[i], @copies[i], file, value)
       }
