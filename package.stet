@@ -12,4 +12,4 @@ limits src/main.stet
   only src/vault may use src/secrets.Secrets.new
   only src/vault may use keys
   // These would let a refusal repeat text that was sent or stored.
-  nobody may use error.any_text, error.check_field, error.with_field, error.with_problems
+  nobody may use error.any_text, error.check_field, error.with_field, error.with_problems, error.with_sentence

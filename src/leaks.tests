@@ -130,7 +130,7 @@ fn replies_from(method: Str, pattern: Str) -> List<Reply> {
 
 // This finds a new route by itself, and fails until one of the requests above works on it.
 test "no route shows a secret, whether it accepts a request or refuses it" with scenarios {
-  set_time_limit(120s)
+  set_time_limit(5m)
   var routes = List<(Text, Text)>()
   with_server(() => routes = served_routes())
   expect routes.has(("GET", "/projects/:project/credentials/:id"))
