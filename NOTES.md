@@ -29,6 +29,7 @@ The rest:
 - A `hint` is the last 4 bytes of a value of 20 characters or more. A shorter one shows nothing.
 - Masking covers a project's own secrets, in text from people and files. The API's own words, ids,
   numbers and dates aren't masked. A teammate can confirm a guess at a secret by seeing it masked.
+  Joining or logging in repeats the account's own name unmasked, since it's about no project.
 - Paths, names and excerpts are stored unencrypted. Values are encrypted.
 - Paths are relative, use `/` and are case-sensitive. A grant covers all below its folder, or `.` for all.
 - Days are in UTC, and a grant includes both of its own. With no `until`, the access hasn't ended.
@@ -40,7 +41,7 @@ The rest:
 - The ranking puts open credentials first, then goes by contractors, and then by files, past or present.
 - Contractors' names that differ only in case or spacing are one contractor. Any run of whitespace is
   one space, so `Bob  Ng` is `Bob Ng`, but `BobNg` isn't.
-- A withdrawn grant stops counting, but stays in the list of grants.
+- A withdrawn grant stops counting, but stays in the list of grants. It can't be edited or restored.
 - Anyone on the team may confirm a step or take that back. It keeps the name of whoever was first.
 - Deleting a project, or its client's account, deletes its whole record.
 - A snapshot's request has at most 4 MiB. A project has at most 5,000 values, of 1 MiB in all, and

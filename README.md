@@ -70,19 +70,45 @@ snapshots from before it was recognized, and a contractor who could have seen it
 
 ## What's proved, and what isn't
 
-Proved:
-- Given the copies that a scan found, a credential is closed exactly when it's confirmed revoked and
-  the latest snapshot has none. Finding the copies is only tested, against a plain model.
-- Applying a snapshot to a credential never clears a contractor who was recorded before it and could
-  have seen the credential. Who could have seen it in the first place is only tested.
+The proofs trust sign-in and the store. A service that refused every request would pass most of them,
+and that good requests are accepted is only tested.
+
+Proved for every route, including any that's added later:
+- A project's rows are opened and changed only for someone on its team. Only its client changes its
+  grants or its team, though anyone may leave.
+- While a project lasts, so do its snapshots, its grants and the record of which files held each
+  credential. A snapshot never changes, and a grant can only be withdrawn.
+- No change clears a contractor who could have seen a credential, unless it withdraws their grant or
+  deletes the project. This starts from an empty store, and rows that are already saved aren't checked.
+
+Proved of the code that decides:
+- A scan finds each file that has a copy of a known value, by the rule above, and no file that lacks
+  the value's bytes. Line numbers, and leaving out a short value inside a word, are only tested.
+- The snapshot route gives each credential the files that hold its own value, so it leaves none closed
+  while one of those has a copy. That the values are all stored and read back in order is only tested.
+- A credential is closed exactly when it's confirmed revoked and is on record in no current file.
+- A grant that isn't withdrawn lists its contractor if it covers a file on any day when the record says
+  that a copy may have been there. It covers just its folder and what's below. Recording those days,
+  and leaving out someone whose days don't overlap them, are only tested.
+- The ranking loses no credential, puts the open ones first, and then goes by how many different
+  contractors and files each has had. Filters, pages and merging a name's spellings are only tested.
 - Adding a value that a project already has doesn't make a second entry.
-- A request opens a project's rows only for someone on its team. That trusts sign-in and the store.
+- A hint shows nothing of a value of under 20 characters, and at most the last 4 bytes of a longer one.
+
+Checked by the compiler:
+- The list of a project's values is given out only to be encrypted, and only the vault decrypts it.
+- The calls that would put sent or stored text in an error's reply aren't used. The library's own errors,
+  and replies that are built by hand, are only tested.
 
 Checked at run time:
-- Each name, path and excerpt is searched for all of its project's known secrets before it's sent,
-  and is withheld if masking leaves one. That search is proved to miss none. That every route uses
-  it, and that errors repeat no secret, is only tested.
-- Every change is checked for who may make it, and for losing a credential's history.
+- Each name, path and excerpt is searched for all of its project's known secrets before it's written
+  as JSON, and is withheld if masking leaves one. That search is proved to miss none.
+- The limits on a project's size.
 
-Only tested: picking out secrets, ranking, encryption on disk, crashes and races. Picking out secrets
-is a heuristic, which misses some and reports some harmless values.
+Only tested:
+- That no reply shows a secret. One test finds every route by itself, and sends it good and spoiled
+  requests that are full of secrets. Another changes a project's secrets, and expects the same replies.
+- That nobody outside a team can tell that its project exists.
+- That the routes show what the code above decides. They're compared with a plain model of the register.
+- Encryption on disk, crashes and races.
+- Picking out secrets. That's a heuristic, which misses some and reports some harmless values.

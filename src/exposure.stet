@@ -108,6 +108,7 @@ pub fn rank(edit entries: List<Assessed>) {
 }
 
 // `Credential.observe` claims `keeps_stays`, so this holds whatever a new snapshot has or lacks.
+// record.stet proves the same of every change to the stored rows.
 pub proof fn no_snapshot_clears_anyone(
   grant: Grant,
   before: Credential,

@@ -3,13 +3,13 @@
 //
 // What must never happen, and what stops it:
 // - A response shows a whole secret. Values are private to secrets.stet, and a response's free text
-//   is `Redacted`, which only `Secrets.redact` makes.
+//   is `Redacted`, which only `Secrets.redact` makes. package.stet keeps outside text out of
+//   errors, and leaks.tests tries every route.
 // - A credential is closed while it's in a file or isn't revoked. See the claims in
-//   credential.stet.
-// - A snapshot clears someone who could have seen a secret. See the lemma in exposure.stet.
-//   `State.rules` also refuses any change that loses a credential's history.
-// - A copy of a known value is missed. scanning/scan.stet tries every value at every byte, and
-//   its tests compare the copies that it counts with a plain model.
+//   credential.stet, and those on `save` in snapshots.stet.
+// - A change clears someone who could have seen a secret. record.stet proves that none does, and
+//   `State.rules` refuses any that loses a credential's history or a grant.
+// - A copy of a known value is missed. See the claims on `run` in scanning/scan.stet.
 // - Someone outside a team reads or changes its project. See access.stet and `State.rules`.
 
 import cores
