@@ -89,3 +89,21 @@ test "an option or an escape doesn't make a longer word" with scenarios {
     expect standing(fay, project) == ("open", "leftover")
   })
 }
+
+test "a password that was first seen run together with what follows stays open" with scenarios {
+  first = each(
+    "mysqldump -u root shop -ptulip7|gzip",
+    "mysqldump -u root shop -ptulip7>shop.sql",
+    "DB_PASSWORD=tulip7;export DB_PASSWORD",
+    "Password=tulip7;User Id=sa;Server=db",
+    `printf "DB_PASSWORD=tulip7\nDB_USER=app\n" > .env`,
+    "password: &db tulip7",
+  )
+  with_server(() => {
+    (_, fay, project) = set_up_team()
+    _ = send(fay, project, [("ops/setup", first), ("ops/run.sh", "login tulip7")])
+    _ = mark(fay, "{project}/credentials/1", "revoke")
+    _ = send(fay, project, [("ops/run.sh", "login tulip7")])
+    expect standing(fay, project) == ("open", "leftover")
+  })
+}
