@@ -28,3 +28,62 @@ test "a private key is one value however it's laid out, and a certificate is non
     == [("Bq7Zp2LmX9vRt4KbW8nYcu8/Jd2+kQ0xVb7Lm3Zr9", :private_key)]
   expect found_in(pem("CERTIFICATE", line_break)).is_empty()
 }
+
+// Ways to write a password, each with what may follow it directly in that kind of text.
+const contexts: List<(List<Text>, List<Text>)> = [
+  (
+    [
+      "mysqldump shop -p", "redis-cli -a ", "curl -u app:", "login --password ",
+      "login --password=", "docker run -e PW=", "run TOKEN=",
+    ],
+    [
+      "|gzip",
+      ">out",
+      ">>out",
+      "<in",
+      ";ls",
+      "&",
+      "&&ls",
+      "||ls",
+      ")",
+      "`",
+      "\\\n  shop",
+      `\nls`,
+      `\r\nls`,
+      `\"`,
+    ],
+  ),
+  (["  --password="], ["|gzip", ">out", "\\\n  shop"]),
+  (
+    ["PW=", "export PW=", "ENV PW=", "Password=", "Password = "],
+    [
+      ";", ";export PW", "&&ls", ";User Id=sa", "; User = sa", ",USER=app", "&user=app",
+      "\\\n  A=b",
+    ],
+  ),
+  (
+    [`printf "PW=`, `"A=b\nPW=`, `"Server=db;Password=`],
+    [`"`, `\nUSER=app"`, `\r\n"`, `\""`, `;A=b"`],
+  ),
+  (["password: ", "password: &db ", "password: !!str ", "password = "], [" # old", " // old"]),
+  (["env: [PW=", "\{password: "], [", a", "]", "\}"]),
+]
+
+// A value with anything more or less would be looked for in vain, or confused with another.
+test "a password is picked out exactly, however it's written and whatever follows it" (
+  picks: [u8; 4],
+) {
+  parts = ["a", "n", "Z", "7", "_", "-", ".", "!", "+", "é"]
+  password = "t{picks.map(pick => parts[Int(pick) % parts.size]).join("")}"
+  var wrong = List<Text>()
+  for (leads, tails) in contexts {
+    for lead in leads {
+      for tail in tails + ["", " ", "\n", "\r\n", "\rhost: db"] {
+        content = "{lead}{password}{tail}"
+        if found_in(content) != [(copy password, :context)] { wrong.push(content) }
+      }
+    }
+  }
+
+  expect wrong == []
+}
