@@ -1,5 +1,9 @@
 // Finds the value that a line gives to a name. An old project's files come in any format, and are
 // often broken, so this knows the common ways to write a setting and parses no format in full.
+//
+// If it's unclear where a value ends, end it early. A value's beginning is found wherever the whole
+// is, but a value with something added is found nowhere else.
+import ../secrets { min_size }
 
 // A range of bytes in a line or a file.
 pub data Span { start: Int, end: Int }
@@ -13,14 +17,18 @@ pub fn Span.shifted(self, offset: Int) -> Span {
 pub const name_bytes =
   ascii_set_where(c => c is 'a'..='z' | 'A'..='Z' | '0'..='9' | '_' | '.' | '-')
 
+const spaced_name_bytes = ascii_set_where(c => c is 'a'..='z' | 'A'..='Z' | '_' | ' ')
 pub const blanks = ascii_set(" \t\r")
 const quotes = ascii_set("\"'`")
 const operators = ascii_set("=:>?")
 
 // What ends a bare value in the middle of a command or a query, in "NAME=value", and in a=b;c=d.
-const delimiters = ascii_set(" \t\r;&,\"'`<)\}")
+const delimiters = ascii_set(" \t\r;&|,\"'`<>)]\}")
 const string_delimiters = ascii_set(" \t\r;\"'")
 const connection_delimiters = ascii_set("\r;\"'<")
+
+// What ends the value in --name=value, if that begins its line.
+const option_delimiters = ascii_set(" \t\r|>")
 
 // What may come before a setting that has a line to itself, even one that's commented out.
 const margin = ascii_set(" \t#;/-")
@@ -40,6 +48,19 @@ pub fn up_to(line: [u8], start: Int, stops: AsciiSet) -> Span {
   Span { start, end: start + (line[start..].find_in(stops) else (line.size - start)) }
 }
 
+// A value with no quotes of its own. It may be in a string or a continued command, so it also ends
+// at a backslash that escapes a line break or a quote.
+fn unquoted(line: [u8], start: Int, stops: AsciiSet) -> Span {
+  var end = start
+  for at in start..line.size {
+    is_escape = line[at] == '\\' and line.get(at + 1) is none | some('\r' | 'n' | 'r' | '"')
+    if is_escape or stops.has(line[at]) { break }
+    if not blanks.has(line[at]) { end = at + 1 }
+  }
+
+  Span { start, end }
+}
+
 // What's inside the quotes that open at `at`, if they're closed.
 pub fn quoted(line: [u8], at: Int) -> Span? {
   if not is_quote_at(line, at) { return none }
@@ -54,20 +75,25 @@ pub fn quoted(line: [u8], at: Int) -> Span? {
 
 // A value among others, with or without quotes.
 pub fn argument(line: [u8], at: Int) -> Span? {
-  if is_quote_at(line, at) { quoted(line, at) } else { up_to(line, at, delimiters) }
+  if is_quote_at(line, at) { quoted(line, at) } else { unquoted(line, at, delimiters) }
 }
 
-// A value that takes the rest of its line, apart from a comment.
+// A value that takes the rest of its line, apart from a comment or a final mark.
 pub fn rest_of_line(line: [u8], at: Int) -> Span? {
   if is_quote_at(line, at) { return quoted(line, at) }
   var end = at
   for i in at..line.size {
-    if blanks.has(line[i]) and line.get(i + 1) is some('#' | ';') { break }
+    if line[i] == '\r' or (blanks.has(line[i]) and begins_comment(line[i + 1..])) { break }
     if not blanks.has(line[i]) { end = i + 1 }
   }
 
-  Span { start: at, end: if end > at and line[end - 1] is ';' | ',' { end - 1 } else { end } }
+  Span {
+    start: at,
+    end: if end > at and line[end - 1] is ';' | ',' | '\\' { end - 1 } else { end },
+  }
 }
+
+fn begins_comment(rest: [u8]) -> Bool { rest is ['#' | ';', ..] | ['/', '/', ..] }
 
 // In source code, a value without quotes is an expression, so it isn't returned.
 pub fn value_of(line: [u8], name: Span, is_code: Bool) -> Span? {
@@ -75,8 +101,12 @@ pub fn value_of(line: [u8], name: Span, is_code: Bool) -> Span? {
   name_end = if is_quoted_name { line.skip(name.end + 1, "]") } else { name.end }
   operator_start = line.skip(name_end, blanks)
   operator_end = end_of_operator(line, operator_start)
-  at = line.skip(operator_end, blanks)
   operator = line[operator_start..operator_end]
+  at = if operator == ":" {
+    after_yaml_label(line, line.skip(operator_end, blanks))
+  } else {
+    line.skip(operator_end, blanks)
+  }
 
   // <password>…</password>, or <entry key="password">…</entry>
   if operator == ">" and (is_quoted_name or line.get(name.start - 1) == '<') {
@@ -104,6 +134,18 @@ pub fn value_of(line: [u8], name: Span, is_code: Bool) -> Span? {
   }
 }
 
+// Steps over an anchor or a tag, as in `password: &db …` or `password: !!str …`.
+fn after_yaml_label(line: [u8], at: Int) -> Int {
+  mark = ["&", "!!"].first_where(it => line[at..].starts_with(it)) else return at
+  end = line.skip(at + mark.size, name_bytes)
+  next = line.skip(end, blanks)
+  if end < next < line.size and line[end] == ' ' and not begins_comment(line[next..]) {
+    next
+  } else {
+    at
+  }
+}
+
 // A string that may have a prefix, as in b"…", or follow a type, as in `str = "…"`.
 fn string_in_code(line: [u8], at: Int) -> Span? {
   word_end = line.skip(at, name_bytes)
@@ -117,8 +159,8 @@ fn bare_value(line: [u8], name: Span, at: Int, is_code: Bool) -> Span? {
   if is_tight {
     match line.get(name.start - 1) {
       // A ; that begins the line is a comment's mark.
-      some(';') if name.start > 1 => return up_to(line, at, connection_delimiters)
-      some('"' | '\'') => return up_to(line, at, string_delimiters)
+      some(';') if name.start > 1 => return unquoted(line, at, connection_delimiters)
+      some('"' | '\'') => return unquoted(line, at, string_delimiters)
       some('&' | '?') => return argument(line, at)
       else => {}
     }
@@ -128,7 +170,23 @@ fn bare_value(line: [u8], name: Span, at: Int, is_code: Bool) -> Span? {
   if not begins_line(line, name) { return argument(line, at) }
 
   // In a shell, a command may follow NAME=value.
-  rest_of_line(if is_tight { line[..up_to(line, at, blanks).end] } else { line }, at)
+  stops = if name.text(line).starts_with("--") { option_delimiters } else { blanks }
+  end = if is_tight { up_to(line, at, stops).end } else { line.size }
+  rest_of_line(line[..next_statement(line, at, end)], at)
+}
+
+// Where another setting or command begins in the value from `start` to `end`, or else `end`. A
+// password may have the same marks, so this leaves enough of one to be a secret.
+fn next_statement(line: [u8], start: Int, end: Int) -> Int {
+  for at in start + min_size..end {
+    if line[at] is not ';' | ',' | '&' { continue }
+    rest = line[at + 1..]
+    name_end = rest.skip(0, spaced_name_bytes)
+    is_setting = rest[..name_end].trim().size >= 3 and rest.get(name_end) == '='
+    if is_setting or rest.starts_with("export ") or line[at..].starts_with("&&") { return at }
+  }
+
+  end
 }
 
 // An operator such as => has a space or a quote after it. Otherwise its tail begins the value.

@@ -33,6 +33,8 @@ test "the usual ways to write a setting" {
 
 test "a value keeps its punctuation, spaces and escapes" {
   expect value_in("pw=a;b&c#d)é") == "a;b&c#d)é"
+  expect value_in("pw=a,bcd=e|f>g\\nh") == "a,bcd=e|f>g\\nh"
+  expect value_in("pw: &tulip7 # old") == "&tulip7"
   expect value_in("pw: correct horse battery") == "correct horse battery"
   expect value_in(`pw = "a\"b c"`) == `a\"b c`
   value = each("?tulip7", ":tulip7", ">tulip7", "=tulip7")
