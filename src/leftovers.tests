@@ -107,3 +107,23 @@ test "a password that was first seen run together with what follows stays open" 
     expect standing(fay, project) == ("open", "leftover")
   })
 }
+
+test "a random key is one credential, whatever led it where it was first seen" with scenarios {
+  key = "q7Zp2LmX9vRt4KbW8nYc"
+  first = each(
+    "deploy -k{key}",
+    "printf 'app\\n{key}'",
+    "get ?next=key%3D{key}",
+    "curl $HOST/hooks/{key}",
+  )
+  with_server(() => {
+    (cleo, fay, project) = set_up_team()
+    _ = let_read(cleo, project, "Bob", "ops")
+    _ = send(fay, project, [("ops/run.sh", first)])
+    _ = mark(fay, "{project}/credentials/1", "revoke")
+    _ = send(fay, project, [("ops/run.sh", "deploy --key {key}")])
+    expect standing(fay, project) == ("open", "leftover")
+    listed = fay.get("{project}/credentials")
+    expect listed.int_at("total") == 1 and listed.int_at("credentials.0.contractor_count") == 1
+  })
+}
