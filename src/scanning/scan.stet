@@ -64,14 +64,9 @@ pub fn run(take known: Secrets, files: [File]) -> Scan {
     }
   }
 
-  for at, file in files {
-    random_words = findings[at].filter(found => found.reason is :randomness)
-    if random_words.is_empty() { continue }
-    is_secret = secret_bytes(scan.secrets, file.content)
-    for found in random_words {
-      bytes = is_secret[found.span.start..found.span.end]
-      if bytes.count(is_known => is_known) * 2 <= bytes.size { scan.learn(file, found) }
-    }
+  for (at, found) in new_random_words(scan.secrets, files, findings) {
+    word = found.span.text(files[at].content)
+    if not is_mostly(secret_bytes(scan.secrets, word)) { scan.learn(files[at], found) }
   }
 
   scan.copies = List.filled(scan.secrets.count(), Map())
@@ -85,6 +80,30 @@ pub fn run(take known: Secrets, files: [File]) -> Scan {
   }
 
   scan
+}
+
+// The random words that aren't mostly known values, each with the index of its file. The shortest
+// come first, so that a key is learned before any word that has it inside.
+fn new_random_words(
+  known: Secrets,
+  files: [File],
+  findings: [List<Finding>],
+) -> List<(Int, Finding)> {
+  var words = List<(Int, Finding)>()
+  for at, file in files {
+    in_file = findings[at].filter(found => found.reason is :randomness)
+    if in_file.is_empty() { continue }
+    is_secret = secret_bytes(known, file.content)
+    for found in in_file {
+      if not is_mostly(is_secret[found.span.start..found.span.end]) { words.push((at, found)) }
+    }
+  }
+
+  words.sorted_by(((_, found)) => found.span.end - found.span.start)
+}
+
+fn is_mostly(is_secret: [Bool]) -> Bool {
+  is_secret.count(is_known => is_known) * 2 > is_secret.size
 }
 
 pub fn too_many() -> error.Error {
