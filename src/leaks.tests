@@ -43,6 +43,21 @@ test "no response shows a secret, even in text that was saved before it was know
   })
 }
 
+test "an excerpt doesn't show a password that nothing recognized" with scenarios {
+  (line, password) = each(
+    (`const password = isLive ? "moonlight" : "tulip7"`, "moonlight"),
+    (`if "moonlight" == typed or "tulip7" == typed:`, "moonlight"),
+    (`PASSWORDS = ["oldpassword", "tulip7"]`, "oldpassword"),
+    ("echo cGFzcw== | login tulip7", "cGFzcw=="),
+  )
+  with_server(() => {
+    (_, fay, project) = set_up_team()
+    _ = send(fay, project, [(".env", "PW=tulip7"), ("app.py", line)])
+    shown = fay.get("{project}/credentials/1")
+    expect shown.int_at("file_count") == 2 and not shown.contains(password)
+  })
+}
+
 // A project with `word` in every text that the service keeps, and then a snapshot that shows it to
 // be a secret. Its other secrets are `key` and tulip7, and nothing recognizes moonlight.
 fn fill_project(
