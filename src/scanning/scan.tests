@@ -98,6 +98,49 @@ expect excerpt_of("define('DB_PASSWORD', 'a b;c=d');") == "…('DB_PASSWORD', '*
 expect excerpt_of("PIN=sunshine TOKEN=tulip7 PW=daisy8 # was: poppy")
   == "PIN=… TOKEN=*** …=*** # …: …"
 
+// Ways to write two values side by side, which are OTHER and a known secret.
+const pairs: List<Text> = [
+  "OTHER tulip7",
+  "OTHER, tulip7",
+  "[OTHER, tulip7]",
+  "(OTHER, tulip7)",
+  "change(OTHER, tulip7)",
+  "a ? OTHER : tulip7",
+  "a?OTHER:tulip7",
+  "? OTHER : tulip7",
+  "OTHER == a or tulip7 == a",
+  "case OTHER: tulip7",
+  "OTHER # tulip7",
+  "OTHER; PW=tulip7",
+  "OTHER | login tulip7",
+  "curl -u OTHER: -d tulip7",
+  "https://OTHER:tulip7@example.com",
+]
+
+test "an excerpt is the same whatever other value stands before its secret" (picks: [u8; 3]) {
+  parts = ["moon", "Light", "my", "old", "secret", "password", "Token", "_", "-", "."]
+  word = "a{picks.map(pick => parts[Int(pick) % parts.size]).join("")}"
+  var known = Secrets(), wrong = List<Text>()
+  known.add("tulip7")
+  for pair in pairs {
+    for lead in ["", "run ", "a = ", "a: ", "# was "] {
+      for quote in ["", "'", "\""] {
+        line = "{lead}{pair.replace("tulip7", "{quote}tulip7{quote}")}"
+        excerpts = [word, "moon"].map(other => {
+          scan = scan_of([line.replace("OTHER", "{quote}{other}{quote}")], known)
+          copy scan.copies[0].values()[0][0].excerpt
+        })
+
+        if excerpts[0] != excerpts[1] or excerpts[1].contains("moon") {
+          wrong.push(copy excerpts[0])
+        }
+      }
+    }
+  }
+
+  expect wrong == []
+}
+
 test "a snapshot with too many copies is refused, and not cut short" {
   expect scan_of(["pw=tulip7\n".repeat(20_000)]).copies[0].values()[0].size == 20_000
   expect scan_of(["pw=tulip7\n".repeat(20_001)]) fails error.Error { status: 422, .. }
