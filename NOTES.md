@@ -25,7 +25,8 @@ The rest:
 - A secret has at least 4 bytes, or 20 if only its randomness marks it. UUIDs, labeled digests and
   certificates aren't taken for random secrets.
 - A private key is known by its middle line. README.md says which copies count.
-- An excerpt keeps punctuation and the names before the secret. Secrets are `***`, and other words `…`.
+- An excerpt keeps punctuation, the name of a setting that begins the line, and the secret's own name.
+  Secrets are `***`, and other words `…`.
 - A `hint` is the last 4 bytes of a value of 20 characters or more. A shorter one shows nothing.
 - Masking covers a project's own secrets, in text from people and files. The API's own words, ids,
   numbers and dates aren't masked. A teammate can confirm a guess at a secret by seeing it masked.

@@ -92,8 +92,20 @@ test "a key's copies are one credential, in any order and in one file or two" (s
 }
 
 expect excerpt_of("a\n  DB_PASSWORD=tulip7\r\nb") == "DB_PASSWORD=***"
-expect excerpt_of("url: postgres://app:tulip7@db/shop") == "url: postgres://app:***@…/…"
+expect excerpt_of("url: postgres://app:tulip7@db/shop") == "url: …://…:***@…/…"
 expect excerpt_of("define('DB_PASSWORD', 'a b;c=d');") == "…('DB_PASSWORD', '***');"
+
+test "an excerpt keeps its secret's own name" {
+  shape = each(
+    `DB_PASSWORD="***"`,
+    `"dbPassword": "***",`,
+    `{"…":"…","password":"***"}`,
+    "… --password ***",
+    "… DB_PASSWORD=***",
+    "<password>***</…>",
+  )
+  expect excerpt_of(shape.replace("…", "run").replace("***", "tulip7")) == shape
+}
 
 expect excerpt_of("PIN=sunshine TOKEN=tulip7 PW=daisy8 # was: poppy")
   == "PIN=… TOKEN=*** …=*** # …: …"

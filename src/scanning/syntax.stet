@@ -196,7 +196,7 @@ fn end_of_operator(line: [u8], start: Int) -> Int {
 }
 
 // This looks backward from the name, so that a long line isn't read again for each name in it.
-fn begins_line(line: [u8], name: Span) -> Bool {
+pub fn begins_line(line: [u8], name: Span) -> Bool {
   lead = line[..name.start].trim_end()
   ["", "export", "set", "env", "arg"].any(word => {
     lead.last_items(word.size).equals_no_case_ascii(word)
