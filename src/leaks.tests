@@ -58,6 +58,14 @@ test "an excerpt doesn't show a password that nothing recognized" with scenarios
   })
 }
 
+test "a doubled slash doesn't send a secret back in a redirect" with scenarios {
+  with_server(() => {
+    (_, fay, project) = set_up_team()
+    _ = send(fay, project, [(".env", "PW=sunshine")])
+    expect not fay.get("{project}//credentials?status=sunshine").contains("sunshine")
+  })
+}
+
 // A project with `word` in every text that the service keeps, and then a snapshot that shows it to
 // be a secret. Its other secrets are `key` and tulip7, and nothing recognizes moonlight.
 fn fill_project(
