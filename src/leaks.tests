@@ -118,6 +118,11 @@ fn spoiled(body: Str) -> List<Text> {
   variants
 }
 
+// Spellings of a path that a server might correct, or complain of.
+fn misspelled(path: Str) -> List<Text> {
+  ["/{path}", "{path}/", "{path}//", "/.{path}", "/sunshine/..{path}", "{path}%2F", "{path}%ff"]
+}
+
 // Sends one route every id and every body on a new project, from each kind of caller.
 fn replies_from(method: Str, pattern: Str) -> List<Reply> {
   (cleo, fay, sam) = (sign_up("cleo"), sign_up("fay-sunshine"), sign_up("sam-sunshine"))
@@ -134,6 +139,10 @@ fn replies_from(method: Str, pattern: Str) -> List<Reply> {
   for member in [anonymous(), sam, fay, cleo] {
     caller = member.with_header("x-request-id", "sunshine")
     for path in paths {
+      for other_path in misspelled(path) {
+        replies.push(caller.call(method, "{other_path}?sunshine", ""))
+      }
+
       if method == "GET" {
         for name in ["sunshine", "status", "presence", "offset", "limit", "from"] {
           replies.push(caller.get("{path}?{name}=sunshine"))
@@ -174,7 +183,7 @@ test "no route shows a secret, whether it accepts a request or refuses it" with 
         body = if is_sign_in { reply.body.replace(reply.json_at("name"), "") } else { reply.body }
         rest = Reply { ..reply, body }
         if ["sunshine", "tulip7", "moonlight", long_key].any(secret => rest.contains(secret)) {
-          leaks.push_unique("{method} {pattern}: {reply.body}")
+          leaks.push_unique("{method} {pattern}: {reply.status()} {reply.body}")
         }
       }
     })
