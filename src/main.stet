@@ -67,6 +67,18 @@ fn error_response(request: http.Request, failure: error.Error) -> http.Response 
   http.coded_errors(request, failure)
 }
 
+// The library would redirect a path with a doubled slash, and so repeat any secret that's in it.
+data NoRedirects {}
+
+NoRedirects is http.Order<Text> {
+  fn answer(self, edit arrived: http.Arrived<Text>, steps: http.OrderSteps<Text>) -> http.Response {
+    if arrived.request().path.contains("//") { fail error.not_found() }
+    arrived.require_path()
+    route = arrived.require_route()
+    arrived.run(steps, route)
+  }
+}
+
 // HOSTS lists the names that the server answers to, and DATA is the folder for its data.
 pub fn main() {
   system.private_file_modes()  // so that this machine's other users can't read what it saves
@@ -90,6 +102,7 @@ pub fn main() {
         error_response,
         add_routes,
         store: database.upkeep(),
+        order: NoRedirects {},
       )
     })
   }
