@@ -74,13 +74,13 @@ fn contractor_key(name: Str) -> Text {
 
 data GrantList is Json { grants: List<GrantView> }
 
-fn list(caller: SignedIn<Text>, project: Str) -> GrantList {
+fn list(caller: SignedIn<Text>, request: Request, project: Str) -> GrantList {
   state = database.state()
   viewer = access.viewer_for(state, caller, project)
   known = vault.open(state, viewer)
-  GrantList {
+  request.compute(() => GrantList {
     grants: of_project(state, viewer).map(((id, grant)) => views.grant_view(id, grant, known)),
-  }
+  })
 }
 
 // This is for a grant that was recorded by mistake. It stops counting, but stays in the list.

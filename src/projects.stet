@@ -37,14 +37,15 @@ data Cursor is http.Query { from: Text = "" }
 data ProjectSummary { id: Text, name: Redacted, role: Role }
 data ProjectList is Json { projects: List<ProjectSummary>, next: Text? }
 
-fn list(caller: SignedIn<Text>, cursor: Cursor) -> ProjectList {
+fn list(caller: SignedIn<Text>, request: Request, cursor: Cursor) -> ProjectList {
   state = database.state()
   seats = state.seats.all_with_key(it => it.member, caller.id)
   page = seats.page(cursor.from, page_size, ((id, _), _) => some(copy id))
   projects = page.items.map(id => {
     viewer = access.viewer_for(state, caller, id)
     Project { name } = viewer.open(error.found(state.projects.get(id)))
-    ProjectSummary { id, name: vault.open(state, viewer).redact(name), role: viewer.role }
+    known = vault.open(state, viewer)
+    ProjectSummary { id, name: request.compute(() => known.redact(name)), role: viewer.role }
   })
 
   ProjectList { projects, next: page.next }
@@ -53,7 +54,7 @@ fn list(caller: SignedIn<Text>, cursor: Cursor) -> ProjectList {
 data Teammate { id: Text, name: Redacted, role: Role }
 data ProjectView is Json { id: Text, name: Redacted, team: List<Teammate> }
 
-fn show(caller: SignedIn<Text>, project: Str) -> ProjectView {
+fn show(caller: SignedIn<Text>, request: Request, project: Str) -> ProjectView {
   state = database.state()
   viewer = access.viewer_for(state, caller, project)
   known = vault.open(state, viewer)
@@ -61,11 +62,11 @@ fn show(caller: SignedIn<Text>, project: Str) -> ProjectView {
   seats = state.seats.all().under(project).to_list()
   team = seats.filter_map((((_, id), role)) => {
     member = try members.get(id)  // A deleted account's seat is removed a moment later.
-    Teammate { id, name: known.redact(member.name), role }
+    Teammate { id, name: request.compute(() => known.redact(member.name)), role }
   })
 
   Project { name } = viewer.open(error.found(state.projects.get(project)))
-  ProjectView { id: project, name: known.redact(name), team }
+  ProjectView { id: project, name: request.compute(() => known.redact(name)), team }
 }
 
 fn delete(caller: SignedIn<Text>, request: Request, project: Str) -> Response {

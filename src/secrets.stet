@@ -8,8 +8,10 @@ pub const mask = "***"
 // A value keeps its index for good.
 pub type Secrets {
   values: List<Text> = [],
+  value_set: Set<Text> = Set(),
   by_prefix: Map<u32, List<Int>> = Map(),  // The values' indexes, by their first four bytes.
 }
+  claim every value: Text { @value_set.has(value) == @values.has(value) }
   claim every i in 0..@values.size {
     @values[i].bytes.le32(0) is some(prefix)
       and @by_prefix.get(prefix) is some(indexes)
@@ -35,8 +37,8 @@ pub fn Secrets.add(edit self, value: Str) {
   require value.size >= min_size
   claim @values == if (old @values).has(value) { old @values } else { old @values + [value] }
 
+  if not @value_set.add(value) { return }
   prefix = value.bytes.le32(0) else panic("a value has at least four bytes")
-  if @by_prefix.get(prefix) is some(indexes) and indexes.any(i => @values[i] == value) { return }
   @by_prefix.get_or_insert(prefix, []).push(@values.size)
   @values.push(value)
 }
@@ -71,6 +73,7 @@ pub Redacted is StandIn {
   fn from_stand_in(take _text: Text) -> Redacted? { none }
 }
 
+// This is slow if many values begin alike, so a route calls it in `request.compute`.
 pub fn Secrets.redact(self, text: Str) -> Redacted {
   claim every value in @values { not result.text.contains(value) }
   claim if every value in @values { not text.contains(value) } { result.text == text }
