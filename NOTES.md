@@ -1,7 +1,21 @@
 # Notes
 
 ## Open questions
-None.
+1. Should the client be able to void a snapshot? If the first one is empty or lacks a folder, the values
+   there count as new in the second, so contractors who had left aren't listed. Only a new project mends it.
+2. Should guessing be limited? One snapshot can hold 500,000 guesses, and a copy's line number says which
+   is right. So a teammate can recover a weak password that was deleted before they joined.
+3. Should a credential close while a file has it encoded or run into a word, as in `p%40ss` or `-Bptulip7`?
+   It does now (README.md). Decoding would find more copies, and raise more false alarms.
+4. Should the server refuse to start with a `REGISTER_KEY` that doesn't open its data? Now it starts, and
+   encrypts new projects under that key. Their teams' `GET /projects` then fails once the old key is back.
+5. Should a grant that covers no file be flagged? A folder with another case, or with `é` as two
+   characters as on some Macs, silently lists nobody.
+6. Should more be hidden? A key that's only in a file's name is shown, and so is an unrecognized password
+   that's written like a name, as in `"moonlight": "***"`, or one project's secret in another's name.
+7. Should accounts or snapshots be limited? Anyone may join, add any account to a project without asking,
+   and send a snapshot that's built to use all of its 30 s of CPU time.
+8. Should a grant that begins in the future count already? It lists its contractor now.
 
 ## Rules that must always hold
 1. No response shows a whole secret, even in the text around it.
@@ -24,6 +38,8 @@ The owner has settled these:
 The rest:
 - A secret has at least 4 bytes, or 20 if only its randomness marks it. UUIDs, labeled digests and
   certificates aren't taken for random secrets.
+- A value without quotes ends at what looks like the next command, setting or comment. A random one leaves
+  out an option, an escape or a path before it. A random word that's mostly a known value is a copy of it.
 - A private key is known by its middle line. README.md says which copies count.
 - An excerpt keeps punctuation, the name of a setting that begins the line, and the secret's own name.
   Secrets are `***`, and other words `…`.
@@ -36,6 +52,7 @@ The rest:
 - Days are in UTC, and a grant includes both of its own. With no `until`, the access hasn't ended.
 - A value counts as in a file from the day of the last snapshot without it to the day of the next.
 - Snapshots come oldest first, and none is dated after today. A file that's left out counts as deleted.
+- A URL with a doubled slash gets 404.
 - Of two snapshots that overlap, one may get 409 and has to be sent again. One that repeats an
   `idempotency-key` gets 409 `already_done`.
 - Once someone has left a team, repeating the key of any of their earlier writes gets 409 `already_done`.

@@ -75,7 +75,7 @@ and that good requests are accepted is only tested.
 
 Proved for every route, including any that's added later:
 - A project's rows are opened and changed only for someone on its team. Only its client changes its
-  grants or its team, though anyone may leave.
+  grants or its team, though anyone may leave. That outsiders can't see who is on it is only tested.
 - While a project lasts, so do its snapshots, its grants and the record of which files held each
   credential. A snapshot never changes, and a grant can only be withdrawn.
 - No change clears a contractor who could have seen a credential, unless it withdraws their grant or
@@ -111,4 +111,7 @@ Only tested:
 - That nobody outside a team can tell that its project exists.
 - That the routes show what the code above decides. They're compared with a plain model of the register.
 - Encryption on disk, crashes and races.
-- Picking out secrets. That's a heuristic, which misses some and reports some harmless values.
+- That reads still answer on the costliest projects that the limits allow.
+- Picking out secrets. That's a heuristic, which misses some and reports some harmless values. The proofs
+  start from the value that it picks, so if it takes in a character too many, the real one's copies are missed.
+- That an excerpt leaves out a password that wasn't picked out.
