@@ -1,21 +1,8 @@
 # Notes
 
 ## Open questions
-1. Should the client be able to void a snapshot? If the first one is empty or lacks a folder, the values
-   there count as new in the second, so contractors who had left aren't listed. Only a new project mends it.
-2. Should guessing be limited? One snapshot can hold 500,000 guesses, and a copy's line number says which
-   is right. So a teammate can recover a weak password that was deleted before they joined.
-3. Should a credential close while a file has it encoded or run into a word, as in `p%40ss` or `-Bptulip7`?
-   It does now (README.md). Decoding would find more copies, and raise more false alarms.
-4. Should the server refuse to start with a `REGISTER_KEY` that doesn't open its data? Now it starts, and
+1. Should the server refuse to start with a `REGISTER_KEY` that doesn't open its data? Now it starts, and
    encrypts new projects under that key. Their teams' `GET /projects` then fails once the old key is back.
-5. Should a grant that covers no file be flagged? A folder with another case, or with `é` as two
-   characters as on some Macs, silently lists nobody.
-6. Should more be hidden? A key that's only in a file's name is shown, and so is an unrecognized password
-   that's written like a name, as in `"moonlight": "***"`, or one project's secret in another's name.
-7. Should accounts or snapshots be limited? Anyone may join, add any account to a project without asking,
-   and send a snapshot that's built to use all of its 30 s of CPU time.
-8. Should a grant that begins in the future count already? It lists its contractor now.
 
 ## Rules that must always hold
 1. No response shows a whole secret, even in the text around it.
@@ -24,10 +11,14 @@
 4. A value is one credential, however many copies it has, and no leftover or returning copy is missed.
 5. Only my project's team can see or change it, and only I, the client, say who had access.
 6. Every copy counts toward who could have seen it, whether or not anything there marks it as a secret.
+7. Moving the baseline never clears anyone who could have seen a credential, and only the client moves it.
 
 ## Other rules
 The owner has settled these:
-- A value in the first snapshot has always been there.
+- A value that's in a file in the baseline snapshot, or in an earlier one, has always been in that file.
+  That changes who could have seen it and the ranking, but not the day it left, or anything else that's shown.
+- The baseline starts at 1, and only moves forward. The same number gets 200, a lower one 409, and one
+  that's no snapshot's 400.
 - A returning value's checklist starts again.
 - A backdated snapshot clears nobody who was already recorded. To go by the dates alone, submit old
   snapshots before the grants.
@@ -45,13 +36,13 @@ The rest:
   Secrets are `***`, and other words `…`.
 - A `hint` is the last 4 bytes of a value of 20 characters or more. A shorter one shows nothing.
 - Masking covers a project's own secrets, in text from people and files. The API's own words, ids,
-  numbers and dates aren't masked. A teammate can confirm a guess at a secret by seeing it masked.
-  Joining or logging in repeats the account's own name unmasked, since it's about no project.
+  numbers and dates aren't masked.
 - Paths, names and excerpts are stored unencrypted. Values are encrypted.
 - Paths are relative, use `/` and are case-sensitive. A grant covers all below its folder, or `.` for all.
 - Days are in UTC, and a grant includes both of its own. With no `until`, the access hasn't ended.
 - A value counts as in a file from the day of the last snapshot without it to the day of the next.
 - Snapshots come oldest first, and none is dated after today. A file that's left out counts as deleted.
+- Until a project has a snapshot, setting its baseline gets 400, even to 1.
 - A URL with a doubled slash gets 404.
 - Of two snapshots that overlap, one may get 409 and has to be sent again. One that repeats an
   `idempotency-key` gets 409 `already_done`.

@@ -68,6 +68,22 @@ So these copies still aren't counted. They don't keep a credential open, or add 
 Files aren't kept, so a snapshot is judged once, when it's submitted. A value isn't looked for in
 snapshots from before it was recognized, and a contractor who could have seen it only there isn't listed.
 
+## Other limits
+
+- Teammates are trusted, so guessing isn't limited. One can confirm a guess at a secret by seeing it
+  masked, or try many in one snapshot, and so recover a weak password that's been deleted.
+- Anyone may make any number of accounts, add any account to a project, and send costly snapshots as
+  often as they like. So the service isn't for the open internet.
+- A grant's folder must match exactly, in its case and in how a letter such as `é` is encoded. One that
+  covers no file lists nobody, and isn't flagged.
+- A grant that begins in the future counts already.
+- Only a project's own recognized values are masked, and a file's name isn't searched for new ones. So a
+  reply may show another project's secret, a key that's only in a file's name, or an unrecognized
+  password that's written like a setting's name.
+- Joining or logging in may repeat the account's own name, unmasked.
+- Values and excerpts that are already saved aren't repaired. If an earlier version misread a value,
+  the next snapshot adds the right one as a new credential, so read the two together.
+
 ## What's proved, and what isn't
 
 The proofs trust sign-in and the store. A service that refused every request would pass most of them,

@@ -198,7 +198,7 @@ test "no route shows a secret, whether it accepts a request or refuses it" with 
 test "no reply to the team depends on a secret's value, beyond a long one's hint" with scenarios {
   set_time_limit(120s)
 
-  // A teammate can confirm a guess with these (NOTES.md), so the scene sends them without one.
+  // A teammate can confirm a guess with these (README.md), so the scene sends them without one.
   guesses = ["POST /projects/:project/grants", "POST /projects/:project/snapshots"]
   two_worlds.run(with_server, except: guesses, worlds => {
     (cleo, fay, project) = set_up_team()
