@@ -40,7 +40,8 @@ The freelancer finds a password, revokes it and removes it. It's then closed, an
 | `GET`, `DELETE /projects/:project` | Shows it with its team, or deletes it (client) |
 | `POST …/team`, `DELETE …/team/:member` | Adds or removes a freelancer (client). A freelancer may leave |
 | `POST`, `GET …/grants`, `DELETE …/grants/:id` | Records (client), lists or withdraws (client) a contractor's access |
-| `POST`, `GET …/snapshots` | Takes **all** of the project's `files`, and optionally the day they were `taken_on`, or lists the snapshots |
+| `POST`, `GET …/snapshots` | Takes **all** of the project's `files`, and optionally the day they were `taken_on`, or lists the snapshots and the `baseline` |
+| `PUT …/baseline` | Names a later `snapshot` as the baseline (client) |
 | `GET …/credentials` | Lists them by exposure. It takes `status`, `presence`, `offset` and `limit` |
 | `GET …/credentials/:id` | Shows who could have seen one, its checklist, and where it is and was |
 | `PUT …/credentials/:id/checklist/:step` | Sets `done` for `issue` (a new value), `deploy` (the new value) or `revoke` (the old one) |

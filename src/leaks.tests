@@ -98,6 +98,7 @@ const bodies: List<Text> = [
   `{"files":[{"path":"sunshine","content":"PW=sunshine"}],"taken_on":"2020-01-01"}`,
   `{"files":[{"path":"sunshine","content":"PW=sunshine"}],"taken_on":"2999-01-01"}`,
   `{"done":true}`,
+  `{"snapshot":2}`,
 ]
 
 // The body cut short, and with a secret in place of each of its names and texts in turn.

@@ -43,7 +43,7 @@ fn list(caller: SignedIn<Text>, request: Request, cursor: Cursor) -> ProjectList
   page = seats.page(cursor.from, page_size, ((id, _), _) => some(copy id))
   projects = page.items.map(id => {
     viewer = access.viewer_for(state, caller, id)
-    Project { name } = viewer.open(error.found(state.projects.get(id)))
+    Project { name, .. } = viewer.open(error.found(state.projects.get(id)))
     known = vault.open(state, viewer)
     ProjectSummary { id, name: request.compute(() => known.redact(name)), role: viewer.role }
   })
@@ -65,7 +65,7 @@ fn show(caller: SignedIn<Text>, request: Request, project: Str) -> ProjectView {
     Teammate { id, name: request.compute(() => known.redact(member.name)), role }
   })
 
-  Project { name } = viewer.open(error.found(state.projects.get(project)))
+  Project { name, .. } = viewer.open(error.found(state.projects.get(project)))
   ProjectView { id: project, name: request.compute(() => known.redact(name)), team }
 }
 

@@ -40,6 +40,10 @@ pub fn send(
   )
 }
 
+pub fn set_baseline(member: TestClient, project: Str, snapshot: Int) -> Reply {
+  member.put("{project}/baseline", json.object().put("snapshot", snapshot).finish())
+}
+
 pub fn mark(member: TestClient, credential: Str, step: Str, done: Bool = true) -> Reply {
   member.put("{credential}/checklist/{step}", json.object().put("done", done).finish())
 }

@@ -9,7 +9,7 @@ import ./access { Viewer }
 import ./credential { Credential, Stamp, keeps_stays }
 import ./scanning/copy_rule { holds_copy }
 import ./scanning/scan { File, Scan }
-import ./state { database, Snapshot, State, Tally }
+import ./state { database, Project, Snapshot, State, Tally }
 import ./vault
 
 pub fn add_routes(edit router: http.Router<Text>) {
@@ -17,6 +17,8 @@ pub fn add_routes(edit router: http.Router<Text>) {
   router.with(http.Options { max_body: 4 << 20, cpu: 5s, sensitive: true }, group => {
     group.write("POST /projects/:project/snapshots", submit)
   })
+
+  router.write("PUT /projects/:project/baseline", move_baseline)
 }
 
 data SnapshotView is Json {
@@ -27,7 +29,7 @@ data SnapshotView is Json {
   credentials: Tally,
 }
 
-data SnapshotList is Json { snapshots: List<SnapshotView> }
+data SnapshotList is Json { snapshots: List<SnapshotView>, baseline: Int }
 
 fn view(number: Int, snapshot: Snapshot) -> SnapshotView {
   Snapshot { taken_on, received_at, file_count, tally } = snapshot
@@ -38,7 +40,35 @@ fn list(caller: SignedIn<Text>, request: Request, project: Str) -> SnapshotList 
   database.read(request, state => {
     viewer = access.viewer_for(state, caller, project)
     rows = state.snapshots.all().under(project)
-    SnapshotList { snapshots: rows.map(row => view(row.key().1, viewer.open(row.value()))) }
+    SnapshotList {
+      snapshots: rows.map(row => view(row.key().1, viewer.open(row.value()))),
+      baseline: baseline_of(state, viewer),
+    }
+  })
+}
+
+pub fn baseline_of(state: State, viewer: Viewer) -> Int {
+  viewer.open(error.found(state.projects.get(viewer.project()))).baseline
+}
+
+data Baseline is Json { snapshot: Int }
+
+// This is for a project whose first snapshots lacked some of its files.
+fn move_baseline(caller: SignedIn<Text>, request: Request, project: Str, to: Baseline) -> Response {
+  database.write(request, caller, (state, tx) => {
+    viewer = access.writer_for(state, tx, project)
+    viewer.require_client()
+    if not (1 <= to.snapshot <= state.snapshots.count_under(project)) {
+      fail error.bad_request("No snapshot has that number.")
+    }
+
+    saved = viewer.open(error.found(state.projects.get(project)))
+    if to.snapshot < saved.baseline {
+      fail error.conflict("The baseline only moves forward.", code: "out_of_order")
+    }
+
+    state.projects.put(project, Private(project, Project { ..saved, baseline: to.snapshot }))
+    http.json_of(200, to)
   })
 }
 

@@ -13,7 +13,9 @@ const max_grants = 1_000
 const max_snapshots = 5_000
 
 pub type Role = client | freelancer
-pub data Project { name: Text }
+
+// `baseline` is the number of the snapshot up to which a value has always been where it's found.
+pub data Project { name: Text, baseline: Int = 1 }
 
 pub data Vault { sealed: Text }
 pub data Snapshot { taken_on: Date, received_at: Moment, file_count: Int, tally: Tally }
@@ -121,8 +123,19 @@ pub State is saved_state.Stored {
       before.projects,
       (project, _, _) => acting_role(before, after, project, user) == :client,
     )
-    kept_by_client = tx.keeps_rule("only its client makes or deletes a project", by_client)
+    kept_by_client = tx.keeps_rule("only its client makes, changes or deletes a project", by_client)
     proved require kept_by_client
+
+    moves_forward = projects.all_changes(before.projects, (project, old_row, new_row) => {
+      reader = private_rows.read_as(project)
+      earlier = old_row?.read(reader)?.baseline else 1
+      later = new_row?.read(reader)?.baseline else return true
+      later == earlier or earlier < later <= snapshots.count_under(project)
+    })
+
+    kept_moves_forward =
+      tx.keeps_rule("a baseline starts at 1, and only moves to a later snapshot", moves_forward)
+    proved require kept_moves_forward
 
     seated_by_client = seats.all_changes(before.seats, ((project, member), _, role) => {
       acting_role(before, after, project, user) == :client or (member == user and role is none)

@@ -77,6 +77,27 @@ test "only its client makes or deletes a project" {
   expect is_allowed(user, state => add_project(edit state, "blog", "cleo")) == (user == "cleo")
 }
 
+fn put_baseline(edit state: State, baseline: Int, project: Str = "shop") {
+  state.projects.put(project, Private(project, Project { name: "Shop", baseline }))
+}
+
+test "only the client moves the baseline, and only to a later snapshot" {
+  (user, baseline) = (each("cleo", "fay", "sam"), each(0, 1, 3, 4))
+  var before = shop()
+  for number in 1..=3 { add_snapshot(edit before, number) }
+  put_baseline(edit before, 2)
+  expect is_allowed_from(before, user, state => put_baseline(edit state, baseline))
+    == (user == "cleo" and baseline == 3)
+}
+
+test "a new project's baseline is 1" {
+  baseline = each(0, 1, 2)
+  expect is_allowed("cleo", state => {
+    add_project(edit state, "blog", "cleo")
+    put_baseline(edit state, baseline, "blog")
+  }) == (baseline == 1)
+}
+
 test "only the client changes the team, though anyone may leave" {
   user = each("cleo", "fay", "sam")
   expect is_allowed(user, state => state.seats.put(("shop", "sam"), :freelancer))
