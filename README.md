@@ -50,6 +50,12 @@ The freelancer finds a password, revokes it and removes it. It's then closed, an
 A credential's `status` is `open` or `closed`. Its `presence` is `present`, `absent`, `returned`, or
 `leftover`: still in a file, though it's been replaced, revoked or removed from another.
 
+A value that's in a file in the baseline snapshot, or in an earlier one, is taken to have always been in
+that file. The baseline starts at 1. If the first snapshot lacked a folder, move it forward to one that
+has it, or the contractors who had left by then aren't listed. It can't be moved back.
+
+    call $cleo -X PUT $project/baseline --json '{"snapshot":2}'
+
 ## Which copies count
 
 Once a value is recognized, the same bytes count as a copy in any file, whether or not anything there
@@ -92,11 +98,13 @@ and that good requests are accepted is only tested.
 
 Proved for every route, including any that's added later:
 - A project's rows are opened and changed only for someone on its team. Only its client changes its
-  grants or its team, though anyone may leave. That outsiders can't see who is on it is only tested.
+  grants, its baseline or its team, though anyone may leave. That outsiders can't see who is on it is only tested.
 - While a project lasts, so do its snapshots, its grants and the record of which files held each
   credential. A snapshot never changes, and a grant can only be withdrawn.
-- No change clears a contractor who could have seen a credential, unless it withdraws their grant or
-  deletes the project. This starts from an empty store, and rows that are already saved aren't checked.
+- A baseline only moves forward, and never past the last snapshot.
+- No change, such as moving the baseline, clears a contractor who could have seen a credential, unless it
+  withdraws their grant or deletes the project. This starts from an empty store, and rows that are already
+  saved aren't checked.
 
 Proved of the code that decides:
 - A scan finds each file that has a copy of a known value, by the rule above, and no file that lacks
@@ -105,8 +113,9 @@ Proved of the code that decides:
   while one of those has a copy. That the values are all stored and read back in order is only tested.
 - A credential is closed exactly when it's confirmed revoked and is on record in no current file.
 - A grant that isn't withdrawn lists its contractor if it covers a file on any day when the record says
-  that a copy may have been there. It covers just its folder and what's below. Recording those days,
-  and leaving out someone whose days don't overlap them, are only tested.
+  that a copy may have been there, however long ago if it was found by the baseline. It covers just its
+  folder and what's below. Recording those days, and leaving out someone whose days don't overlap them,
+  are only tested.
 - The ranking loses no credential, puts the open ones first, and then goes by how many different
   contractors and files each has had. Filters, pages and merging a name's spellings are only tested.
 - Adding a value that a project already has doesn't make a second entry.

@@ -1,7 +1,7 @@
 // The client names a later snapshot as the baseline, since the first one lacked a folder.
 import tasks
 import server/scenarios { TestClient, kill, start }
-import ./scenes { let_read, send, set_baseline, set_up_team, sign_up, with_server }
+import ./scenes { let_read, mark, send, set_baseline, set_up_team, sign_up, with_server }
 
 // Bob left before the first of three snapshots, which lacks his folder.
 fn set_up_late_folder() -> (TestClient, TestClient, Text) {
@@ -15,6 +15,59 @@ fn set_up_late_folder() -> (TestClient, TestClient, Text) {
 
 fn baseline(member: TestClient, project: Str) -> Int {
   member.get("{project}/snapshots").int_at("baseline")
+}
+
+// The contractors that a credential lists, who have one grant each.
+fn listed(member: TestClient, project: Str, id: Int) -> List<Text> {
+  shown = member.get("{project}/credentials/{id}")
+  count = shown.int_at("contractor_count")
+  expect shown.int_at("exposed_to.size") == count
+  List.filled_by(count, at => shown.text_at("exposed_to.{at}.contractor"))
+}
+
+test "a later baseline lists those who had left, for the values up to it" with scenarios {
+  with_server(() => {
+    (cleo, fay, project) = set_up_late_folder()
+    expect listed(fay, project, 1) == [] and listed(fay, project, 2) == []
+    _ = set_baseline(cleo, project, 2)
+    for _ in 0..2 {
+      expect listed(fay, project, 1) == ["Bob"] and listed(fay, project, 2) == []
+      expect fay.get("{project}/credentials?status=open&presence=absent").int_at("credentials.0.id")
+        == 1
+      expect fay.get("{project}/credentials?status=open&presence=present")
+          .int_at("credentials.0.id")
+        == 2
+      kill()
+      start([])
+    }
+
+    _ = let_read(cleo, project, "Ann", "ops", "2023-01-01", "2023-12-31")
+    expect listed(fay, project, 1) == ["Bob", "Ann"] and listed(fay, project, 2) == []
+    _ = set_baseline(cleo, project, 3)
+    expect listed(fay, project, each(1, 2)) == ["Bob", "Ann"]
+  })
+}
+
+test "the ranking follows the baseline, and the rest of the record doesn't" with scenarios {
+  with_server(() => {
+    (cleo, fay, project) = set_up_team()
+    second = "{project}/credentials/2"
+    _ = send(fay, project, [("web/.env", "PW=daisy8")], "2026-12-01")
+    _ = send(fay, project, [("web/.env", "PW=daisy8"), ("ops/.env", "PW=tulip7")], "2026-12-02")
+    _ = send(fay, project, [("web/.env", "PW=daisy8")], "2026-12-03")
+    _ = let_read(cleo, project, "Bob", "ops", "2024-01-01", "2024-06-30")
+    _ = let_read(cleo, project, "Eve", "ops", "2026-12-04", "2026-12-31")
+    _ = mark(fay, second, "issue")
+    before = fay.get(second)
+    expect fay.get("{project}/credentials").int_at("credentials.0.id") == 1
+
+    _ = set_baseline(cleo, project, 3)
+    expect fay.get("{project}/credentials").int_at("credentials.0.id") == 2
+    expect listed(fay, project, 2) == ["Bob"]
+    for field in ["status", "presence", "checklist", "history"] {
+      expect fay.get(second).json_at(field) == before.json_at(field)
+    }
+  })
 }
 
 test "only the client moves the baseline, and only forward to a snapshot" with scenarios {

@@ -1,5 +1,6 @@
 // Works out who could have seen a credential. Snapshots only show a file on some days, so a value
-// is taken to have been there for as long as they allow.
+// is taken to have been there for as long as they allow. If it was in a file by the snapshot
+// numbered `baseline`, it's taken to have always been there.
 import time { Date }
 import ./credential { Credential, Stamp, Stay, keeps_stays }
 import ./paths
@@ -15,17 +16,19 @@ pub data Grant {
 }
 
 // Whether the contractor could read the stay's file on a day when it may have held the value.
-spec fn could_see(grant: Grant, stay: Stay, day: Date) -> Bool {
+spec fn could_see(grant: Grant, stay: Stay, baseline: Int, day: Date) -> Bool {
+  first_found_in = (stay.absent_before?.number else 0) + 1
   grant.from <= day <= (grant.until else day)
-    and (stay.absent_before?.taken_on else day) <= day <= (stay.gone_in?.taken_on else day)
+    and (first_found_in <= baseline or (stay.absent_before?.taken_on else day) <= day)
+    and day <= (stay.gone_in?.taken_on else day)
     and paths.is_inside(stay.path, grant.folder)
 }
 
-pub fn Grant.exposes(self, credential: Credential) -> Bool {
+pub fn Grant.exposes(self, credential: Credential, baseline: Int) -> Bool {
   // Nobody who could have seen a copy, on any day, is left out.
   claim every stay in credential.stays {
     every day: Date {
-      if could_see(self, stay, day) and not @is_withdrawn { result }
+      if could_see(self, stay, baseline, day) and not @is_withdrawn { result }
     }
   }
 
@@ -34,12 +37,14 @@ pub fn Grant.exposes(self, credential: Credential) -> Bool {
     not @is_withdrawn and any stay in credential.stays { paths.is_inside(stay.path, @folder) }
   }
 
-  not @is_withdrawn and credential.stays.any(stay => @reaches(stay))
+  not @is_withdrawn and credential.stays.any(stay => @reaches(stay, baseline))
 }
 
-fn Grant.reaches(self, stay: Stay) -> Bool {
-  left_before_it_came =
-    @until is some(last_day) and stay.absent_before is some(absent) and last_day < absent.taken_on
+fn Grant.reaches(self, stay: Stay, baseline: Int) -> Bool {
+  left_before_it_came = @until is some(last_day)
+    and stay.absent_before is some(absent)
+    and absent.number >= baseline
+    and last_day < absent.taken_on
 
   // Someone who was on record before the deletion was submitted stays there, whatever its date.
   came_after_it_left =
@@ -48,15 +53,16 @@ fn Grant.reaches(self, stay: Stay) -> Bool {
   not left_before_it_came and not came_after_it_left and paths.is_inside(stay.path, @folder)
 }
 
-fn exposed_to(credential: Credential, grants: [Grant]) -> Set<Text> {
+fn exposed_to(credential: Credential, grants: [Grant], baseline: Int) -> Set<Text> {
   claim every name: Text {
-    result.has(name)
-      == any grant in grants { grant.contractor == name and grant.exposes(credential) }
+    result.has(name) == any grant in grants {
+      grant.contractor == name and grant.exposes(credential, baseline)
+    }
   }
 
   var contractors = Set<Text>()
   for grant in grants {
-    if grant.exposes(credential) { contractors.add(grant.contractor) }
+    if grant.exposes(credential, baseline) { contractors.add(grant.contractor) }
   }
 
   contractors
@@ -65,14 +71,14 @@ fn exposed_to(credential: Credential, grants: [Grant]) -> Set<Text> {
 // A credential with the measures of its exposure, which count its whole history.
 pub data Assessed { id: Int, credential: Credential, contractor_count: Int, file_count: Int }
 
-pub fn assess(id: Int, take credential: Credential, grants: [Grant]) -> Assessed {
+pub fn assess(id: Int, take credential: Credential, grants: [Grant], baseline: Int) -> Assessed {
   claim result.id == id and result.credential == old credential
-  claim result.contractor_count == exposed_to(old credential, grants).size
+  claim result.contractor_count == exposed_to(old credential, grants, baseline).size
   claim result.file_count == (old credential).files().size
 
   Assessed {
     id,
-    contractor_count: exposed_to(credential, grants).size,
+    contractor_count: exposed_to(credential, grants, baseline).size,
     file_count: credential.files().size,
     credential,
   }
@@ -114,8 +120,9 @@ pub proof fn no_snapshot_clears_anyone(
   before: Credential,
   after: Credential,
   snapshot: Stamp,
+  baseline: Int,
 ) {
   require keeps_stays(before.stays, after.stays, snapshot)
   require grant.snapshots_before < snapshot.number
-  claim if grant.exposes(before) { grant.exposes(after) }
+  claim if grant.exposes(before, baseline) { grant.exposes(after, baseline) }
 }

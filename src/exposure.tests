@@ -28,28 +28,30 @@ fn bob(from: Int, until: Int?, snapshots_before: Int) -> Grant {
 }
 
 test "a value in the first snapshot may always have been there" {
-  expect bob(-900, -800, snapshots_before: 1).exposes(history([true]))
+  expect bob(-900, -800, snapshots_before: 1).exposes(history([true]), baseline: 1)
 }
 
 test "a later value is exposed only to those who hadn't left" {
-  expect not bob(0, 9, snapshots_before: 2).exposes(history([false, true]))
-  expect bob(0, 10, snapshots_before: 2).exposes(history([false, true]))
-  expect bob(0, none, snapshots_before: 2).exposes(history([false, true]))
+  expect not bob(0, 9, snapshots_before: 2).exposes(history([false, true]), baseline: 1)
+  expect bob(0, 10, snapshots_before: 2).exposes(history([false, true]), baseline: 1)
+  expect bob(0, none, snapshots_before: 2).exposes(history([false, true]), baseline: 1)
 }
 
 test "a backdated deletion doesn't clear someone who was on record" {
-  expect bob(21, 30, snapshots_before: 1).exposes(history([true, false]))
-  expect not bob(21, 30, snapshots_before: 2).exposes(history([true, false]))
+  expect bob(21, 30, snapshots_before: 1).exposes(history([true, false]), baseline: 1)
+  expect not bob(21, 30, snapshots_before: 2).exposes(history([true, false]), baseline: 1)
 }
 
-expect exposed_to(history([true]), [bob(1, 2, 0), bob(4, 5, 0)]).size == 1
+expect exposed_to(history([true]), [bob(1, 2, 0), bob(4, 5, 0)], baseline: 1).size == 1
 
 type Days = Int where 0 <= it <= 60
+type Baseline = Int where 1 <= it <= 5
 
 test "exposure agrees with asking about each day in turn" (
   held: [Bool; 5],
   first: Days,
   length: Days,
+  baseline: Baseline,
 ) {
   // Between two snapshots, the value may have been there if either of them has it.
   var could_see = false
@@ -58,7 +60,12 @@ test "exposure agrees with asking about each day in turn" (
       is_in_gap = today >= 10 * gap and (gap == 5 or today <= 10 * (gap + 1))
       if is_in_gap and (held.get(gap - 1) == true or held.get(gap) == true) { could_see = true }
     }
+
+    // If a snapshot up to the baseline has it, it was there on every day before that one.
+    for number in 1..=baseline {
+      if held[number - 1] and today <= 10 * number { could_see = true }
+    }
   }
 
-  expect bob(first, first + length, 5).exposes(history(held)) == could_see
+  expect bob(first, first + length, 5).exposes(history(held), baseline) == could_see
 }

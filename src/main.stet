@@ -8,7 +8,8 @@
 // - A credential is closed while it's in a file or isn't revoked. See the claims in
 //   credential.stet, and those on `save` in snapshots.stet.
 // - A change clears someone who could have seen a secret. record.stet proves that none does, and
-//   `State.rules` refuses any that loses a credential's history or a grant.
+//   `State.rules` refuses any that loses a credential's history or a grant, or moves a baseline
+//   back.
 // - A copy of a known value is missed. See the claims on `run` in scanning/scan.stet. That the
 //   value is picked out exactly is tested in scanning/detect.tests and scanning/scan.tests.
 // - Someone outside a team reads or changes its project. See access.stet and `State.rules`.

@@ -2,7 +2,7 @@
 // answer out afresh from NOTES.md's rules. It shares no code with the server.
 import json { Json }
 import server/scenarios { TestClient, kill, start }
-import ./scenes { let_read, mark, send, set_up_team, with_server }
+import ./scenes { let_read, mark, send, set_baseline, set_up_team, with_server }
 
 // These begin alike, but none counts as a copy inside another.
 const values: List<Text> = ["tulip7", "tulip77", "tulip777x"]
@@ -15,6 +15,7 @@ const folders: List<(Text, List<Int>)> = [(".", [0, 1, 2]), ("web", [0, 1]), ("w
 
 type Pick = Int where 0 <= it < 3
 type Day = Int where 0 <= it <= 8
+type SnapshotNumber = Int where 1 <= it <= 4
 
 // A line of a file. If it isn't named, nothing there marks its value as a secret.
 data Line { file: Pick, value: Pick, is_named: Bool }
@@ -26,6 +27,7 @@ type Action =
   | grant(Access)
   | withdraw(Pick)
   | confirm(credential: Pick, step: Pick, done: Bool)
+  | move_baseline(SnapshotNumber)
   | crash
 
 type Actions = List<Action> where 6 <= it.size <= 16
@@ -34,7 +36,13 @@ type Actions = List<Action> where 6 <= it.size <= 16
 data Taken { day: Int, held: List<(Int, Int)> }
 data Recorded { id: Text, access: Access, snapshots_before: Int, is_withdrawn: Bool = false }
 data Tracked { value: Int, done: [Bool; 3] = [false; 3], has_returned: Bool = false }
-data Model { snapshots: List<Taken> = [], grants: List<Recorded> = [], tracked: List<Tracked> = [] }
+
+data Model {
+  snapshots: List<Taken> = [],
+  grants: List<Recorded> = [],
+  tracked: List<Tracked> = [],
+  baseline: Int = 1,
+}
 
 data Row {
   id: Int,
@@ -85,13 +93,20 @@ fn Model.submit(edit self, lines: [Line], day: Int) {
   @snapshots.push(Taken { day, held: counted.map(line => (Int(line.file), Int(line.value))) })
 }
 
-// Between two snapshots, a value may have been in a file if either of them has it there.
+// Whether the value is taken to have been in the file at the time of a snapshot. If one up to the
+// baseline has it there, it had always been there.
+fn Model.was_in(self, snapshot: Int, file: Int, value: Int) -> Bool {
+  @had(snapshot, file, value) or any later in snapshot..@baseline { @had(later, file, value) }
+}
+
+// Between two snapshots, a value may have been in a file if it was there at either of them.
 fn Model.could_see(self, grant: Recorded, value: Int) -> Bool {
   Access { folder, first, more_days, .. } = grant.access
   for gap in 0..=@snapshots.size {
     had_left = @snapshots.get(gap - 1) is some(earlier) and first + more_days < earlier.day
     came_later = gap < grant.snapshots_before and @snapshots[gap].day < first
-    was_there = folders[folder].1.any(file => @had(gap - 1, file, value) or @had(gap, file, value))
+    was_there =
+      folders[folder].1.any(file => @had(gap - 1, file, value) or @was_in(gap, file, value))
     if was_there and not had_left and not came_later { return not grant.is_withdrawn }
   }
 
@@ -155,6 +170,11 @@ fn Model.act(edit self, action: Action, client: TestClient, project: Str) {
       reply = mark(client, "{project}/credentials/{at + 1}", steps[step], done)
       expect reply.status() == if at < @tracked.size { 200 } else { 404 }
       if at < @tracked.size { @tracked[at].done[step] = done }
+    }
+    :move_baseline(number) => {
+      status = if number > @snapshots.size { 400 } else if number < @baseline { 409 } else { 200 }
+      expect set_baseline(client, project, number).status() == status
+      if status == 200 { @baseline = number }
     }
     :crash => {
       kill()

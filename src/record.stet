@@ -9,10 +9,15 @@ spec fn grant_at(state: State, key: (Text, Text)) -> Grant? {
   state.grants.row(key)?.read(private_rows.read_as(key.0))
 }
 
+spec fn baseline_at(state: State, project: Text) -> Int? {
+  state.projects.row(project)?.read(private_rows.read_as(project))?.baseline
+}
+
 spec fn is_listed(state: State, grant_key: (Text, Text), id: Int) -> Bool {
   grant_at(state, grant_key) is some(grant)
     and state.credential((grant_key.0, id)) is some(credential)
-    and grant.exposes(credential)
+    and baseline_at(state, grant_key.0) is some(baseline)
+    and grant.exposes(credential, baseline)
 }
 
 // So a project's next snapshot has a number above every grant's `snapshots_before`.
@@ -28,6 +33,7 @@ spec fn is_valid(state: State) -> Bool {
 pub spec fn is_kept(before: State, after: State) -> Bool {
   keeps_credentials(before, after)
     and keeps_grants(before, after)
+    and keeps_baselines(before, after)
     and (is_valid(after) or not is_valid(before))
 }
 
@@ -53,6 +59,14 @@ spec fn keeps_grants(before: State, after: State) -> Bool {
   every key: (Text, Text) {
     if grant_at(before, key) is some(earlier) and after.projects.row(key.0) is not none {
       grant_at(after, key) is some(later) and (later == earlier or later.is_withdrawn)
+    }
+  }
+}
+
+spec fn keeps_baselines(before: State, after: State) -> Bool {
+  every project: Text {
+    if baseline_at(before, project) is some(earlier) and after.projects.row(project) is not none {
+      baseline_at(after, project) is some(later) and earlier <= later
     }
   }
 }

@@ -8,6 +8,7 @@ import ./access
 import ./credential { Confirmation, Credential, Presence, Step }
 import ./exposure
 import ./grants
+import ./snapshots
 import ./state { database }
 import ./vault
 import ./views { Detail, Status, Summary }
@@ -38,13 +39,14 @@ fn list(caller: SignedIn<Text>, request: Request, project: Str, wanted: Wanted) 
   state = database.state()
   viewer = access.viewer_for(state, caller, project)
   known = vault.open(state, viewer)
+  baseline = snapshots.baseline_of(state, viewer)
   request.compute(() => {
     recorded = grants.of_project(state, viewer).map(((_, grant)) => grant)
     var matching = List<exposure.Assessed>()
     for row in state.credentials.all().under(project) {
       credential = viewer.open(row.value())
       if wanted.matches(credential) {
-        matching.push(exposure.assess(row.key().1, credential, recorded))
+        matching.push(exposure.assess(row.key().1, credential, recorded, baseline))
       }
     }
 
@@ -62,7 +64,10 @@ fn show(caller: SignedIn<Text>, request: Request, project: Str, id: Int) -> Deta
   viewer = access.viewer_for(state, caller, project)
   credential = viewer.open(error.found(state.credentials.get((project, id))))
   known = vault.open(state, viewer)
-  request.compute(() => views.detail(id, credential, grants.of_project(state, viewer), known))
+  baseline = snapshots.baseline_of(state, viewer)
+  request.compute(
+    () => views.detail(id, credential, grants.of_project(state, viewer), baseline, known)
+  )
 }
 
 data Mark is Json { done: Bool }

@@ -110,9 +110,15 @@ pub data Detail is Json {
   history: List<StayView>,
 }
 
-pub fn detail(id: Int, credential: Credential, grants: [(Text, Grant)], known: Secrets) -> Detail {
-  entry = exposure.assess(id, credential, grants.map(((_, grant)) => grant))
-  exposing = grants.filter(((_, grant)) => grant.exposes(credential))
+pub fn detail(
+  id: Int,
+  credential: Credential,
+  grants: [(Text, Grant)],
+  baseline: Int,
+  known: Secrets,
+) -> Detail {
+  entry = exposure.assess(id, credential, grants.map(((_, grant)) => grant), baseline)
+  exposing = grants.filter(((_, grant)) => grant.exposes(credential, baseline))
   Detail {
     summary: format.Flat { value: summary(entry, known) },
     exposed_to: exposing.map(((grant_id, grant)) => grant_view(grant_id, grant, known)),
