@@ -1,8 +1,9 @@
 # Notes
 
 ## Open questions
-1. Should the server refuse to start with a `REGISTER_KEY` that doesn't open its data? Now it starts, and
-   encrypts new projects under that key. Their teams' `GET /projects` then fails once the old key is back.
+1. Does any saved data already have projects under two keys? It starts with either key, but a project
+   under the other one answers 500, and so does `GET /projects` for its team. Its client can delete it
+   by its id. Should the list skip such a project, or should its values be moved to the other key?
 
 ## Rules that must always hold
 1. No response shows a whole secret, even in the text around it.
@@ -12,6 +13,7 @@
 5. Only my project's team can see or change it, and only I, the client, say who had access.
 6. Every copy counts toward who could have seen it, whether or not anything there marks it as a secret.
 7. Moving the baseline never clears anyone who could have seen a credential, and only the client moves it.
+8. If any project has saved values and `REGISTER_KEY` opens none of them, the server doesn't start.
 
 ## Other rules
 The owner has settled these:

@@ -10,8 +10,11 @@ tracks each one until former contractors can no longer use it. NOTES.md has the 
     tmp/main
 
 Keep `REGISTER_KEY`, apart from the data. It encrypts the secret values, and a project can't be read
-without it. `HOST`, `PORT` and `DATA` default to 127.0.0.1, 8080 and data/. Snapshots carry live
-secrets, so put TLS in front of it before it faces a network.
+without it. If there are saved values and it opens none of them, the server says so and exits with 2.
+No row is changed, though the store rewrites its files whenever it's opened.
+
+`HOST`, `PORT` and `DATA` default to 127.0.0.1, 8080 and data/. Snapshots carry live secrets, so put TLS
+in front of it before it faces a network.
 
 A client makes a project, adds a freelancer and records a former contractor:
 
@@ -122,6 +125,7 @@ Proved of the code that decides:
 - A hint shows nothing of a value of under 20 characters, and at most the last 4 bytes of a longer one.
 
 Checked by the compiler:
+- Only the store's rules, and the check of the key at startup, open rows for nobody on their team.
 - The list of a project's values is given out only to be encrypted, and only the vault decrypts it.
 - The calls that would put sent or stored text in an error's reply aren't used. The library's own errors,
   and replies that are built by hand, are only tested.
@@ -136,7 +140,7 @@ Only tested:
   requests that are full of secrets. Another changes a project's secrets, and expects the same replies.
 - That nobody outside a team can tell that its project exists.
 - That the routes show what the code above decides. They're compared with a plain model of the register.
-- Encryption on disk, crashes and races.
+- Encryption on disk, refusing a wrong key, crashes and races.
 - That reads still answer on the costliest projects that the limits allow.
 - Picking out secrets. That's a heuristic, which misses some and reports some harmless values. The proofs
   start from the value that it picks, so if it takes in a character too many, the real one's copies are missed.

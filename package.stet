@@ -11,5 +11,6 @@ limits src/main.stet
   // Masking with any other `Secrets`, such as an empty one, would hide nothing.
   only src/vault may use src/secrets.Secrets.new
   only src/vault may use keys
+  only src/main may use src/vault.check_key_opens
   // These would let a refusal repeat text that was sent or stored.
   nobody may use error.any_text, error.check_field, error.with_field, error.with_problems, error.with_sentence

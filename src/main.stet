@@ -13,6 +13,8 @@
 // - A copy of a known value is missed. See the claims on `run` in scanning/scan.stet. That the
 //   value is picked out exactly is tested in scanning/detect.tests and scanning/scan.tests.
 // - Someone outside a team reads or changes its project. See access.stet and `State.rules`.
+// - Projects are encrypted under different keys. `main` doesn't serve with a key that opens none of
+//   the saved values, which vault.tests tries.
 
 import cores
 import error
@@ -35,10 +37,12 @@ import ./state { database }
 import ./vault
 
 // With the claims in access.stet, this says that a project's rows are opened only for its team.
+// The check of the key runs at startup, and returns nothing of what it opens.
 claim never uses private_rows.read_as except [
   access.viewer_for,
   access.writer_for,
   state.State.rules,
+  vault.check_key_opens,
 ]
 
 // A value leaves `Secrets` only to be encrypted.
@@ -93,6 +97,8 @@ pub fn main() {
   http_config.validate(host)
   vault.check_key()
   with saved_state.Store = database.open() {
+    vault.check_key_opens(database.state())
+
     // Up to four cores serve requests. They share what's provided above, and each has its own
     // copy of anything that's created inside this call (`stet doc SERVICE.cores`).
     cores.each(config.core_count(port), _ => {

@@ -60,3 +60,44 @@ test "an old session needs the password to delete the account" with scenarios {
     expect ann.call("DELETE", "/me", `{"password":"ann password"}`).status() == 204
   })
 }
+
+// Serves with any key, as earlier versions did.
+fn serve_unchecked() {
+  with saved_state.Store = database.open() {
+    http.serve(
+      "127.0.0.1",
+      scenarios.port,
+      http.Config {},
+      sign_in,
+      error_response,
+      add_routes,
+      store: database.upkeep(),
+    )
+  }
+}
+
+fn main_or_unchecked() -> u8 {
+  if Env.get("CHECKS_KEY") != "no" { return main() }
+  serve_unchecked() catch _ { return 1 }
+  0
+}
+
+test "with the wrong key for one project, nothing of it is shown or taken to be gone"
+    with scenarios {
+  keys = ["k", "x"].map(letter => "REGISTER_KEY={letter.repeat(32)}")
+  right = each(0, 1)
+  scenarios.run(main_or_unchecked, settings: ["CHECKS_KEY=no", keys[0]], () => {
+    cleo = sign_up("cleo")
+    projects = keys.map(key => {
+      start([key])
+      project = add_project(cleo)
+      _ = send(cleo, project, [(".env", "PW=tulip7")])
+      project
+    })
+
+    start(["CHECKS_KEY=yes", keys[right]])
+    expect cleo.get("{projects[right]}/credentials").int_at("total") == 1
+    expect cleo.get("{projects[1 - right]}/credentials").status() == 500
+    expect send(cleo, projects[1 - right], [("run.sh", "login tulip7")]).status() == 500
+  })
+}

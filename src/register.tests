@@ -1,5 +1,5 @@
 import tasks
-import server/scenarios { TestClient, kill, start }
+import server/scenarios { TestClient }
 import ./scenes { let_read, mark, send, set_up_team, with_server }
 
 test "a credential shows where its copies are and were" with scenarios {
@@ -23,17 +23,6 @@ test "a credential shows where its copies are and were" with scenarios {
     expect cleo.get("{project}/credentials?offset=1&limit=1").int_at("credentials.0.id") == 2
     expect cleo.get("{project}/credentials?offset=9").int_at("credentials.size") == 0
     expect cleo.get("{project}/credentials/3").status() == 404
-  })
-}
-
-test "with the wrong key, nothing is shown and no leftover is taken to be gone" with scenarios {
-  with_server(() => {
-    (_, fay, project) = set_up_team()
-    _ = send(fay, project, [(".env", "PW=tulip7")])
-    kill()
-    start(["REGISTER_KEY={"x".repeat(32)}"])
-    expect fay.get("{project}/credentials").status() == 500
-    expect send(fay, project, [("run.sh", "login tulip7")]).status() == 500
   })
 }
 

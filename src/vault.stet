@@ -4,6 +4,7 @@ import error
 import json
 import keys { Key, Keys }
 import settings
+import server/private_rows
 import ./access { Viewer }
 import ./secrets { Secrets }
 import ./state { State, Vault }
@@ -13,6 +14,20 @@ const min_key_size = 32
 pub fn check_key() {
   if not (Keys.get("REGISTER_KEY") is some(key) and keys.has_min_size(key, min_key_size)) {
     fail settings.invalid("REGISTER_KEY", "must be at least {min_key_size} random bytes")
+  }
+}
+
+// Under another key, new projects would be sealed so that no one key opened them all. Data that has
+// come to that already still starts with either key.
+pub fn check_key_opens(state: State) {
+  for row in state.vaults.all() {
+    (project, stored) = (row.key(), row.value())
+    vault = stored.read(private_rows.read_as(project)) else panic("a vault belongs to its project")
+    if keys.unseal(register_key(), context_of(project), vault.sealed) is not none { return }
+  }
+
+  if state.vaults.size() > 0 {
+    fail settings.invalid("REGISTER_KEY", "isn't the key that this data was saved with")
   }
 }
 

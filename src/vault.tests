@@ -1,5 +1,5 @@
 import server/scenarios {
-  becomes_true, checkpoint, kill, main_host, program_is_running, send_sigterm, start,
+  becomes_true, checkpoint, kill, stored_rows, program_is_running, send_sigterm, start,
 }
 import ./scenes { add_project, send, set_up_team, sign_up, with_server }
 
@@ -42,8 +42,6 @@ type Action =
 
 type Actions = List<Action> where 4 <= it.size <= 9
 
-fn files_on_disk() -> Map<Text, List<u8>> { main_host().edit_disk(disk => copy disk.files) }
-
 test "whatever keys it's started with, a running server can read every project" (actions: Actions)
     with scenarios {
   set_time_limit(120s)
@@ -54,13 +52,13 @@ test "whatever keys it's started with, a running server can read every project" 
       match action {
         :restart(other, after_crash) => {
           if after_crash { kill() } else { send_sigterm() }
-          saved = files_on_disk()
+          (saved, since) = (stored_rows(), checkpoint())
           start(["REGISTER_KEY={letters[other].repeat(32)}"])
           if other == key or not projects.any(((_, has_value)) => has_value) {
             key = other
           } else {
             expect becomes_true(5s, () => not program_is_running())
-            expect files_on_disk() == saved
+            expect since.exit_codes() == [2] and stored_rows() == saved
             start(["REGISTER_KEY={letters[key].repeat(32)}"])
           }
         }
