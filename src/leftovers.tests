@@ -127,3 +127,12 @@ test "a random key is one credential, whatever led it where it was first seen" w
     expect listed.int_at("total") == 1 and listed.int_at("credentials.0.contractor_count") == 1
   })
 }
+
+test "a password that was first seen before a no-break space stays open" with scenarios {
+  with_server(() => {
+    (fay, project) = set_up_revoked("tulip7\u{a0}\n")
+    _ = send(fay, project, [("ops/run.sh", "connect tulip7")])
+    expect standing(fay, project) == ("open", "leftover")
+    expect fay.get("{project}/credentials").int_at("total") == 1
+  })
+}
