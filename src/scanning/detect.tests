@@ -69,12 +69,16 @@ const contexts: List<(List<Text>, List<Text>)> = [
   (["env: [PW=", "\{password: "], [", a", "]", "\}"]),
 ]
 
+fn drawn_password(picks: [u8]) -> Text {
+  parts = ["a", "n", "Z", "7", "_", "-", ".", "!", "+", "é"]
+  "t{picks.map(pick => parts[Int(pick) % parts.size]).join("")}"
+}
+
 // A value with anything more or less would be looked for in vain, or confused with another.
 test "a password is picked out exactly, however it's written and whatever follows it" (
   picks: [u8; 4],
 ) {
-  parts = ["a", "n", "Z", "7", "_", "-", ".", "!", "+", "é"]
-  password = "t{picks.map(pick => parts[Int(pick) % parts.size]).join("")}"
+  password = drawn_password(picks)
   var wrong = List<Text>()
   for (leads, tails) in contexts {
     for lead in leads {
@@ -86,4 +90,60 @@ test "a password is picked out exactly, however it's written and whatever follow
   }
 
   expect wrong == []
+}
+
+// Unicode's whitespace apart from line feeds and returns, and its two spaces of no width.
+const spaces = " \t\u{b}\u{c}\u{85}\u{a0}\u{1680}\u{2000}\u{2001}\u{2002}\u{2003}\u{2004}\u{2005}"
+  + "\u{2006}\u{2007}\u{2008}\u{2009}\u{200a}\u{2028}\u{2029}\u{202f}\u{205f}\u{3000}\u{200b}\u{feff}"
+
+// More ways to write a password without quotes. Each ~ is a place for whitespace.
+const spaced_shapes: List<Text> = [
+  "PW=VALUE~# old",
+  "PW=VALUE;~",
+  "password~=~VALUE~",
+  "password:~VALUE~// old",
+  "password: VALUE~,~",
+  "password: |~\n  ~VALUE~",
+  "- name: PASSWORD\n  value:~VALUE~",
+  "<password>~VALUE~</password>",
+  "requirepass VALUE~",
+  "machine example.com password VALUE~",
+  `${PW:-VALUE~}`,
+  "mysqldump -pVALUE~shop",
+  "redis-cli -a~VALUE~ping",
+]
+
+test "whitespace of any kind around a password without quotes isn't part of it" (
+  picks: [u8; 4],
+  gap_picks: [u8; 3],
+) {
+  password = drawn_password(picks)
+  kinds = spaces.char_list().map(space => "{space}")
+  var shapes = copy spaced_shapes, wrong = List<Text>()
+  for (leads, tails) in contexts {
+    for lead in leads {
+      for tail in tails + ["", "\n", "\r\n"] { shapes.push("{lead}VALUE~{tail}") }
+    }
+  }
+
+  drawn = gap_picks.map(pick => copy kinds[Int(pick) % kinds.size])
+  for gap in [copy drawn[0], drawn.join("")] {
+    expected: List<(Text, Reason)> = [(copy password, :context)]
+    for shape in shapes {
+      content = shape.replace("~", gap).replace("VALUE", password)
+      if found_in(content) != expected { wrong.push(content) }
+    }
+
+    expect found_in("db:5432:shop:app:{password}{gap}", ".pgpass") == expected
+  }
+
+  expect wrong == []
+}
+
+test "a password keeps the whitespace that's inside it or its quotes, and isn't just whitespace" {
+  space = each(spaces.char_list())
+  expect found_in("PW=tulip7{space}") == [("tulip7", :context)]
+  expect found_in("PW='tulip7{space}'") == [("tulip7{space}", :context)]
+  expect found_in("password: tulip{space}seven") == [("tulip{space}seven", :context)]
+  expect found_in("PW={each("", "null", "$DB_PASS")}{space}{space}").is_empty()
 }
