@@ -59,6 +59,14 @@ has it, or the contractors who had left by then aren't listed. It can't be moved
 
     call $cleo -X PUT $project/baseline --json '{"snapshot":2}'
 
+## Picking out secrets
+
+A value is picked out by its name, by the command or URL around it, or by its randomness.
+
+- Whitespace of any kind before or after a value without quotes isn't part of it. That's Unicode's, such as a
+  no-break space, and the zero-width U+200B and U+FEFF. Inside quotes it's kept. In a setting that begins
+  its line, so is a no-break space between two words, even if the second was meant as a command.
+
 ## Which copies count
 
 Once a value is recognized, the same bytes count as a copy in any file, whether or not anything there

@@ -1,7 +1,7 @@
 // Finds the values in a line that are secrets because of what stands around them.
 import ../secrets { min_size }
 import ./names
-import ./syntax { Span, blanks, name_bytes }
+import ./syntax { Span, name_bytes }
 
 const code_extensions: List<Text> = [
   ".c", ".cpp", ".cs", ".go", ".java", ".js", ".jsx", ".kt", ".mjs", ".php", ".pl", ".py", ".rb",
@@ -65,7 +65,7 @@ fn Hints.of(line: [u8]) -> Hints {
 }
 
 fn secret_after(line: [u8], word: Span, hints: Hints, is_code: Bool) -> Span? {
-  (text, before, next) = (word.text(line), line[..word.start], line.skip(word.end, blanks))
+  (text, before, next) = (word.text(line), line[..word.start], syntax.skip_spaces(line, word.end))
   if line[word.end..].starts_with("://") { return url_password(line, word.end + 3) }
   if hints.has_mysql and text.starts_with("-p") { return syntax.argument(line, word.start + 2) }
   if hints.has_login and text == "-p" and not before.ends_with("ssh ") {
@@ -91,7 +91,10 @@ fn secret_after(line: [u8], word: Span, hints: Hints, is_code: Bool) -> Span? {
 // The password in scheme://user:password@host.
 fn url_password(line: [u8], start: Int) -> Span? {
   authority = syntax.up_to(line, start, authority_ends).text(line)
-  after_colon(line, Span { start, end: start + (try authority.find_last('@')) })
+  after_colon(line, syntax.trimmed(line, Span {
+    start,
+    end: start + (try authority.find_last('@')),
+  }))
 }
 
 fn after_colon(line: [u8], login: Span) -> Span? {

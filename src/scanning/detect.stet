@@ -2,7 +2,7 @@
 import ./context
 import ./names
 import ./randomness
-import ./syntax { Span, blanks }
+import ./syntax { Span, skip_spaces, trimmed }
 
 // Why a value was taken for a secret.
 pub type Reason = context | randomness | private_key
@@ -44,15 +44,17 @@ pub fn findings_in(path: Str, content: [u8]) -> List<Finding> {
 
 // A value whose name is on the line above, as after YAML's `password: |` or `- name: PASSWORD`.
 fn continued_value(previous: [u8], line: [u8]) -> Span? {
-  (key, rest) = previous.cut(':')
-  above = (try rest).trim()
-  start = line.skip(0, blanks)
+  colon = try previous.find(':')
+  key = previous[..colon]
+  above = trimmed(previous, Span { start: skip_spaces(previous, colon + 1), end: previous.size })
+    .text(previous)
+  start = skip_spaces(line, 0)
   at = if ["|", "|-", ">", ">-"].any(mark => above == mark) and names.is_secret_name(key) {
     start
   } else if key.ends_with("name")
       and line[start..].starts_with("value:")
       and names.is_secret_name(above) {
-    line.skip(start + "value:".size, blanks)
+    skip_spaces(line, start + "value:".size)
   } else {
     return none
   }
@@ -66,7 +68,7 @@ fn pgpass_value(line: [u8]) -> Span? {
   if line.starts_with("#") { return none }
   var start = 0
   for _ in 0..4 { start += (try line[start..].find(':')) + 1 }
-  value = Span { start, end: line.trim_end().size }
+  value = trimmed(line, Span { start, end: line.size })
   if context.is_placeholder(line, value) { none } else { value }
 }
 

@@ -147,3 +147,5 @@ test "a password keeps the whitespace that's inside it or its quotes, and isn't 
   expect found_in("password: tulip{space}seven") == [("tulip{space}seven", :context)]
   expect found_in("PW={each("", "null", "$DB_PASS")}{space}{space}").is_empty()
 }
+
+expect found_in("redis://app:tulip7\u{a0}@cache") == [("tulip7", :context)]

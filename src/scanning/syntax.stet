@@ -3,6 +3,7 @@
 //
 // If it's unclear where a value ends, end it early. A value's beginning is found wherever the whole
 // is, but a value with something added is found nowhere else.
+import unicode
 import ../secrets { min_size }
 
 // A range of bytes in a line or a file.
@@ -48,17 +49,36 @@ pub fn up_to(line: [u8], start: Int, stops: AsciiSet) -> Span {
   Span { start, end: start + (line[start..].find_in(stops) else (line.size - start)) }
 }
 
+// Text that's pasted from an email or a web page may have any of these, even the two of no width.
+fn is_space(c: Char) -> Bool { c.is_space() or c is '\u{200b}' | '\u{feff}' }
+
+// Where the whitespace that begins at `at` ends.
+pub fn skip_spaces(line: [u8], at: Int) -> Int {
+  var end = at
+  while line.decode_char(end) is some((c, size)) and is_space(c) { end += size }
+  end
+}
+
+// A value without quotes, less the whitespace at its end.
+pub fn trimmed(line: [u8], value: Span) -> Span {
+  text = value.text(line).utf8() else panic("a value has whole characters")
+  Span { ..value, end: value.start + unicode.split_suffix_where(text, is_space).0.size }
+}
+
 // A value with no quotes of its own. It may be in a string or a continued command, so it also ends
 // at a backslash that escapes a line break or a quote.
 fn unquoted(line: [u8], start: Int, stops: AsciiSet) -> Span {
   var end = start
   for at in start..line.size {
     is_escape = line[at] == '\\' and line.get(at + 1) is none | some('\r' | 'n' | 'r' | '"')
-    if is_escape or stops.has(line[at]) { break }
-    if not blanks.has(line[at]) { end = at + 1 }
+
+    // Where a space ends the value, so does any other kind, if that leaves enough to be a secret.
+    is_gap = stops.has(' ') and at - start >= min_size and skip_spaces(line, at) > at
+    if is_escape or is_gap or stops.has(line[at]) { break }
+    end = at + 1
   }
 
-  Span { start, end }
+  trimmed(line, Span { start, end })
 }
 
 // What's inside the quotes that open at `at`, if they're closed.
@@ -82,15 +102,14 @@ pub fn argument(line: [u8], at: Int) -> Span? {
 pub fn rest_of_line(line: [u8], at: Int) -> Span? {
   if is_quote_at(line, at) { return quoted(line, at) }
   var end = at
-  for i in at..line.size {
-    if line[i] == '\r' or (blanks.has(line[i]) and begins_comment(line[i + 1..])) { break }
-    if not blanks.has(line[i]) { end = i + 1 }
+  while line.decode_char(end) is some((c, size)) {
+    if c == '\r' or (is_space(c) and begins_comment(line[end + size..])) { break }
+    end += size
   }
 
-  Span {
-    start: at,
-    end: if end > at and line[end - 1] is ';' | ',' | '\\' { end - 1 } else { end },
-  }
+  value = trimmed(line, Span { start: at, end })
+  has_final_mark = value.text(line).last() is some(';' | ',' | '\\')
+  if has_final_mark { trimmed(line, Span { ..value, end: value.end - 1 }) } else { value }
 }
 
 fn begins_comment(rest: [u8]) -> Bool { rest is ['#' | ';', ..] | ['/', '/', ..] }
@@ -99,18 +118,18 @@ fn begins_comment(rest: [u8]) -> Bool { rest is ['#' | ';', ..] | ['/', '/', ..]
 pub fn value_of(line: [u8], name: Span, is_code: Bool) -> Span? {
   is_quoted_name = is_quote_at(line, name.start - 1) and is_quote_at(line, name.end)
   name_end = if is_quoted_name { line.skip(name.end + 1, "]") } else { name.end }
-  operator_start = line.skip(name_end, blanks)
+  operator_start = skip_spaces(line, name_end)
   operator_end = end_of_operator(line, operator_start)
   operator = line[operator_start..operator_end]
   at = if operator == ":" {
-    after_yaml_label(line, line.skip(operator_end, blanks))
+    after_yaml_label(line, skip_spaces(line, operator_end))
   } else {
-    line.skip(operator_end, blanks)
+    skip_spaces(line, operator_end)
   }
 
   // <password>…</password>, or <entry key="password">…</entry>
   if operator == ">" and (is_quoted_name or line.get(name.start - 1) == '<') {
-    return Span { start: at, end: at + up_to(line, at, "<").text(line).trim_end().size }
+    return trimmed(line, up_to(line, at, "<"))
   }
 
   // A default, as in ${PASSWORD:-…}
@@ -220,7 +239,7 @@ fn value_after_space(line: [u8], name: Span, at: Int, is_code: Bool) -> Span? {
   word = up_to(line, at, blanks)
   is_directive = begins_line(line, name)
     and line[line.skip(0, blanks)].is_letter()
-    and line.skip(word.end, blanks) == line.size
+    and skip_spaces(line, word.end) == line.size
   if is_directive or line.starts_with("machine ") {
     rest_of_line(line[..word.end], at)
   } else {
