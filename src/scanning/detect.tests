@@ -149,3 +149,45 @@ test "a password keeps the whitespace that's inside it or its quotes, and isn't 
 }
 
 expect found_in("redis://app:tulip7\u{a0}@cache") == [("tulip7", :context)]
+
+const elements: List<Text> = [
+  "<password>TEXT</password>",
+  "  <dbPassword> TEXT </dbPassword>",
+  `<entry key="token">TEXT</entry>`,
+  "<user>TEXT</user><password>TEXT</password><token>daisy8</token>",
+  "<connection>TEXT</connection>",
+]
+
+// What an element may hold, whether or not it's a secret.
+const element_texts: List<Text> = [
+  "VALUE",
+  " VALUE\u{a0}",
+  "VALUE VALUE",
+  "",
+  "null",
+  `${VALUE}`,
+  "Server=db;Password=VALUE",
+  "login --password VALUE",
+  "redis://app:VALUE@cache",
+  "q7Zp2LmX9vRt4KbW8nYc",
+]
+
+test "an element gives the same secrets with CDATA as without" (picks: [u8; 4]) {
+  var wrong = List<Text>()
+  for element in elements {
+    for text in element_texts.map(it => it.replace("VALUE", drawn_password(picks))) {
+      wrapped = element.replace("TEXT", "<![CDATA[{text}]]>")
+      if found_in(wrapped) != found_in(element.replace("TEXT", text)) { wrong.push(wrapped) }
+    }
+  }
+
+  expect wrong == []
+}
+
+test "a password in CDATA may have any of XML's marks" {
+  password = each("tu<lip7", "<tulip7", "tu&lip>7", "tulip7]", "tu]]lip7", "tulip7</b>")
+  expect found_in("<password><![CDATA[{password}]]></password>") == [(password, :context)]
+}
+
+expect found_in("<password><![CDATA[]]></password>").is_empty()
+expect found_in("<env><![CDATA[\nPW=tulip7]]></env>") == [("tulip7", :context)]
