@@ -66,6 +66,8 @@ A value is picked out by its name, by the command or URL around it, or by its ra
 - Whitespace of any kind before or after a value without quotes isn't part of it. That's Unicode's, such as a
   no-break space, and the zero-width U+200B and U+FEFF. Inside quotes it's kept. In a setting that begins
   its line, so is a no-break space between two words, even if the second was meant as a command.
+- `<password><![CDATA[tulip7]]></password>` has the value that's inside the CDATA. Only an element's first
+  section is read, up to the end of its line, and only if no other text comes before it.
 
 ## Which copies count
 

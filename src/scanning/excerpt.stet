@@ -60,5 +60,6 @@ fn is_name(lead: [u8], word: Span, has_line_start: Bool) -> Bool {
 
   is_written_as_name
     and names.is_secret_name(text)
-    and lead[word.end..].all(byte => punctuation.has(byte) or byte == '-')
+    and lead[word.end..].replace(syntax.cdata_start, "")
+      .all(byte => punctuation.has(byte) or byte == '-')
 }

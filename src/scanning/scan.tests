@@ -95,6 +95,8 @@ expect excerpt_of("a\n  DB_PASSWORD=tulip7\r\nb") == "DB_PASSWORD=***"
 expect excerpt_of("url: postgres://app:tulip7@db/shop") == "url: …://…:***@…/…"
 expect excerpt_of("define('DB_PASSWORD', 'a b;c=d');") == "…('DB_PASSWORD', '***');"
 
+expect excerpt_of("<password><![CDATA[tulip7]]></password>") == "<password><…[…[***]]></…>"
+
 test "an excerpt keeps its secret's own name" {
   shape = each(
     `DB_PASSWORD="***"`,
@@ -182,6 +184,10 @@ test "whatever a file holds, each new value has a copy, and no excerpt shows it"
     "@",
     "<",
     ">",
+    "<pw>",
+    "<![CDATA[",
+    "]]>",
+    "\u{a0}",
     "q7Zp2LmX9vRt4KbW8nYc",
     "-----BEGIN PRIVATE KEY-----",
     "-----END ",

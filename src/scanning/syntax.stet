@@ -22,6 +22,8 @@ const spaced_name_bytes = ascii_set_where(c => c is 'a'..='z' | 'A'..='Z' | '_' 
 pub const blanks = ascii_set(" \t\r")
 const quotes = ascii_set("\"'`")
 const operators = ascii_set("=:>?")
+pub const cdata_start = "<![CDATA["
+const cdata_end = "]]>"
 
 // What ends a bare value in the middle of a command or a query, in "NAME=value", and in a=b;c=d.
 const delimiters = ascii_set(" \t\r;&|,\"'`<>)]\}")
@@ -66,7 +68,7 @@ pub fn trimmed(line: [u8], value: Span) -> Span {
 }
 
 // A value with no quotes of its own. It may be in a string or a continued command, so it also ends
-// at a backslash that escapes a line break or a quote.
+// at a backslash that escapes a line break or a quote. It may be in CDATA too.
 fn unquoted(line: [u8], start: Int, stops: AsciiSet) -> Span {
   var end = start
   for at in start..line.size {
@@ -74,7 +76,7 @@ fn unquoted(line: [u8], start: Int, stops: AsciiSet) -> Span {
 
     // Where a space ends the value, so does any other kind, if that leaves enough to be a secret.
     is_gap = stops.has(' ') and at - start >= min_size and skip_spaces(line, at) > at
-    if is_escape or is_gap or stops.has(line[at]) { break }
+    if is_escape or is_gap or stops.has(line[at]) or line[at..].starts_with(cdata_end) { break }
     end = at + 1
   }
 
@@ -103,7 +105,8 @@ pub fn rest_of_line(line: [u8], at: Int) -> Span? {
   if is_quote_at(line, at) { return quoted(line, at) }
   var end = at
   while line.decode_char(end) is some((c, size)) {
-    if c == '\r' or (is_space(c) and begins_comment(line[end + size..])) { break }
+    if c == '\r' or line[end..].starts_with(cdata_end) { break }
+    if is_space(c) and begins_comment(line[end + size..]) { break }
     end += size
   }
 
@@ -129,7 +132,7 @@ pub fn value_of(line: [u8], name: Span, is_code: Bool) -> Span? {
 
   // <password>…</password>, or <entry key="password">…</entry>
   if operator == ">" and (is_quoted_name or line.get(name.start - 1) == '<') {
-    return trimmed(line, up_to(line, at, "<"))
+    return element_text(line, at)
   }
 
   // A default, as in ${PASSWORD:-…}
@@ -151,6 +154,13 @@ pub fn value_of(line: [u8], name: Span, is_code: Bool) -> Span? {
   } else {
     none
   }
+}
+
+// What an XML element holds, from `at` to the next tag or the end of its CDATA.
+fn element_text(line: [u8], at: Int) -> Span {
+  if not line[at..].starts_with(cdata_start) { return trimmed(line, up_to(line, at, "<")) }
+  start = skip_spaces(line, at + cdata_start.size)
+  trimmed(line, Span { start, end: start + line[start..].cut_bytes(cdata_end).0.size })
 }
 
 // Steps over an anchor or a tag, as in `password: &db …` or `password: !!str …`.
