@@ -16,3 +16,12 @@ fn expect_listed(path: Str, content: Str) {
 test "a password in CDATA is listed" with scenarios {
   expect_listed("app.xml", "<password><![CDATA[tulip7]]></password>")
 }
+
+test "a password on the line below its name is listed" with scenarios {
+  (path, content) = each(
+    ("app.yml", "password:\n  tulip7"),
+    ("app.yml", "password:\n  \"tulip7\""),
+    ("app.xml", "<password>\n  tulip7\n</password>"),
+  )
+  expect_listed(path, content)
+}
