@@ -68,6 +68,12 @@ A value is picked out by its name, by the command or URL around it, or by its ra
   its line, so is a no-break space between two words, even if the second was meant as a command.
 - `<password><![CDATA[tulip7]]></password>` has the value that's inside the CDATA. Only an element's first
   section is read, up to the end of its line, and only if no other text comes before it.
+- A value may be on the line below `password:`, `"password":`, `password =` or `<password>`. The name has to be
+  alone on its line, with no comment, attribute or list's dash. The very next line has to be indented
+  further, counting a tab as one space, and hold one word or one quoted text. Only a comma, a semicolon,
+  a comment or a closing tag may follow that. In source code, only a quoted text counts below `:` or `=`.
+- So these aren't found there: several words without quotes, a word that begins like a tag, a comment or a
+  list, and one that looks like a setting. That leaves out `rules:` and `min=8`, but also `tu:lip7` and `tulip7=`.
 
 ## Which copies count
 

@@ -1,8 +1,8 @@
 // Picks out the likely secrets in one file.
 import ./context
-import ./names
+import ./next_line
 import ./randomness
-import ./syntax { Span, skip_spaces, trimmed }
+import ./syntax { Span, trimmed }
 
 // Why a value was taken for a secret.
 pub type Reason = context | randomness | private_key
@@ -22,7 +22,11 @@ pub fn findings_in(path: Str, content: [u8]) -> List<Finding> {
   syntax.each_line(content, place => {
     line = place.text(content)
     var named = context.secrets_in(line, is_code)
-    if continued_value(previous.text(content), line) is some(span) { named.push(span) }
+    if next_line.value_in(line, previous.text(content), is_code) is some(span)
+        and not context.is_placeholder(line, span) {
+      named.push(span)
+    }
+
     if path.ends_with("pgpass") and pgpass_value(line) is some(span) { named.push(span) }
     for span in named {
       findings.push(Finding { span: span.shifted(place.start), reason: :context })
@@ -40,27 +44,6 @@ pub fn findings_in(path: Str, content: [u8]) -> List<Finding> {
   })
 
   findings
-}
-
-// A value whose name is on the line above, as after YAML's `password: |` or `- name: PASSWORD`.
-fn continued_value(previous: [u8], line: [u8]) -> Span? {
-  colon = try previous.find(':')
-  key = previous[..colon]
-  above = trimmed(previous, Span { start: skip_spaces(previous, colon + 1), end: previous.size })
-    .text(previous)
-  start = skip_spaces(line, 0)
-  at = if ["|", "|-", ">", ">-"].any(mark => above == mark) and names.is_secret_name(key) {
-    start
-  } else if key.ends_with("name")
-      and line[start..].starts_with("value:")
-      and names.is_secret_name(above) {
-    skip_spaces(line, start + "value:".size)
-  } else {
-    return none
-  }
-
-  value = try syntax.rest_of_line(line, at)
-  if context.is_placeholder(line, value) { none } else { value }
 }
 
 // The last field of host:port:database:user:password.

@@ -184,6 +184,7 @@ test "whatever a file holds, each new value has a copy, and no excerpt shows it"
     "@",
     "<",
     ">",
+    "pw:\n ",
     "<pw>",
     "<![CDATA[",
     "]]>",

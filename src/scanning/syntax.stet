@@ -20,7 +20,7 @@ pub const name_bytes =
 
 const spaced_name_bytes = ascii_set_where(c => c is 'a'..='z' | 'A'..='Z' | '_' | ' ')
 pub const blanks = ascii_set(" \t\r")
-const quotes = ascii_set("\"'`")
+pub const quotes = ascii_set("\"'`")
 const operators = ascii_set("=:>?")
 pub const cdata_start = "<![CDATA["
 const cdata_end = "]]>"
@@ -115,7 +115,7 @@ pub fn rest_of_line(line: [u8], at: Int) -> Span? {
   if has_final_mark { trimmed(line, Span { ..value, end: value.end - 1 }) } else { value }
 }
 
-fn begins_comment(rest: [u8]) -> Bool { rest is ['#' | ';', ..] | ['/', '/', ..] }
+pub fn begins_comment(rest: [u8]) -> Bool { rest is ['#' | ';', ..] | ['/', '/', ..] }
 
 // In source code, a value without quotes is an expression, so it isn't returned.
 pub fn value_of(line: [u8], name: Span, is_code: Bool) -> Span? {
@@ -157,7 +157,7 @@ pub fn value_of(line: [u8], name: Span, is_code: Bool) -> Span? {
 }
 
 // What an XML element holds, from `at` to the next tag or the end of its CDATA.
-fn element_text(line: [u8], at: Int) -> Span {
+pub fn element_text(line: [u8], at: Int) -> Span {
   if not line[at..].starts_with(cdata_start) { return trimmed(line, up_to(line, at, "<")) }
   start = skip_spaces(line, at + cdata_start.size)
   trimmed(line, Span { start, end: start + line[start..].cut_bytes(cdata_end).0.size })
