@@ -1,4 +1,4 @@
-// Secrets that are plainly named, though not as NAME=value on one line.
+// Secrets that are plainly named, in CDATA, on the next line, or after a hash.
 import server/scenarios
 import ./scenes { send, set_up_team, with_server }
 
@@ -24,4 +24,22 @@ test "a password on the line below its name is listed" with scenarios {
     ("app.xml", "<password>\n  tulip7\n</password>"),
   )
   expect_listed(path, content)
+}
+
+test "a key that's named after a hash is listed, and a digest isn't" with scenarios {
+  (lead, total) = each(
+    ("HMAC_SHA256_KEY=", 1),
+    ("MD5_KEY=", 1),
+    ("hmacSha256Key: ", 1),
+    ("ARCHIVE_SHA256=", 0),
+    ("GPG_KEY_SHA256=", 0),
+  )
+  hex = "9f86d081884c7d659a2feaa0c55ad015a3bf4f1b2b0b822cd15d6c15b0f00a08"
+  with_server(() => {
+    (_, fay, project) = set_up_team()
+    _ = send(fay, project, [(".env", "{lead}{hex}")])
+    listed = fay.get("{project}/credentials")
+    expect listed.int_at("total") == total and not listed.contains(hex)
+    if total == 1 { expect listed.text_at("credentials.0.hint") == "***0a08" }
+  })
 }
