@@ -46,3 +46,51 @@ test "at least 95 in 100 random keys of 32 characters are found whole" {
 
   expect found >= 950
 }
+
+const name_words: List<Text> = [
+  "Hmac", "Gpg", "Key", "Monkey", "Sha1", "Sha256", "Sha512", "Md5", "Checksum", "Integrity",
+  "Commit",
+]
+
+const settings: List<Text> = [
+  "NAME=VALUE",
+  "  NAME: VALUE",
+  `"NAME": "VALUE",`,
+  "run --NAME VALUE",
+  "define('NAME', 'VALUE');",
+  `NAME = b"VALUE"`,
+  "<NAME><![CDATA[VALUE]]></NAME>",
+  `<add key="NAME" value="VALUE"/>`,
+]
+
+test "a name that ends in key labels no digest, and one that ends in a hash does" (picks: [u8; 2]) {
+  value = each("9f86d081884c7d659a2feaa0c55ad015", "u8/Jd2+kQ0xVb7Lm3Zr9Tw==")
+  var wrong = List<Text>()
+  for (last, is_secret) in [("Key", true), ("Md5", false)] {
+    words = picks.map(pick => copy name_words[Int(pick) % name_words.size]) + [last]
+    for name in [
+      words.join(""),
+      words.join("_").upper_ascii(),
+      words.join("-"),
+      words.join(".").lower_ascii(),
+    ] {
+      for setting in settings {
+        line = setting.replace("NAME", name).replace("VALUE", value)
+        if values_in(line).has(value) != is_secret { wrong.push(line) }
+      }
+    }
+  }
+
+  expect wrong == []
+}
+
+test "a key's name doesn't undo a label that's outside it" {
+  lead = each(
+    "CACHE_KEY=sha256:",
+    "MD5_KEY=sha512-",
+    "SSH_KEY=ssh-rsa ",
+    "SHA256 (tls.key) = ",
+    "MD5_MONKEY=",
+  )
+  expect values_in("{lead}9f86d081884c7d659a2feaa0c55ad015").is_empty()
+}
