@@ -74,6 +74,10 @@ A value is picked out by its name, by the command or URL around it, or by its ra
   a comment or a closing tag may follow that. In source code, only a quoted text counts below `:` or `=`.
 - So these aren't found there: several words without quotes, a word that begins like a tag, a comment or a
   list, and one that looks like a setting. That leaves out `rules:` and `min=8`, but also `tu:lip7` and `tulip7=`.
+- A random value is taken for a digest if a word such as `sha256`, `md5` or `checksum` is in the 20 bytes
+  before it, unless that's part of a name whose last word is `key`. So `HMAC_SHA256_KEY` and `hmacSha256Key`
+  name secrets, but `GPG_KEY_SHA256` and `SHA256_KEY_OLD` don't, and nor does `key` in `alg=md5 key=…`.
+  Such a name isn't enough by itself: its value still has to look random.
 
 ## Which copies count
 

@@ -53,3 +53,5 @@ pub fn is_secret_name(name: [u8]) -> Bool {
 
   false
 }
+
+pub fn ends_in_key(name: [u8]) -> Bool { words_of(name).last() == "key" }

@@ -1,5 +1,6 @@
 // Finds the words in a line that look as if a machine drew them at random.
-import ./syntax { Span }
+import ./names
+import ./syntax { Span, name_bytes }
 
 const min_size = 20
 const min_hex_size = 32
@@ -29,8 +30,7 @@ const mark_distance = 20
 pub fn secrets_in(line: [u8]) -> List<Span> {
   var found = List<Span>()
   for run in runs_of(line, token_bytes, min_size) {
-    lead = line[..run.start + "sha512".size].last_items(mark_distance + "sha512".size).lower_ascii()
-    if public_marks.any(mark => lead.contains(mark)) { continue }
+    if is_marked_public(line, run) { continue }
     token = without_lead(line, run)
     for part in random_parts(token.text(line)) {
       found.push(with_padding(line, part.shifted(token.start)))
@@ -38,6 +38,20 @@ pub fn secrets_in(line: [u8]) -> List<Span> {
   }
 
   found
+}
+
+// A mark may also begin the run, as in sha512-…. One in a key's name, as in MD5_KEY, doesn't count.
+fn is_marked_public(line: [u8], run: Span) -> Bool {
+  start = max(run.start - mark_distance, 0)
+  before = line[start..run.start]
+  var lead = line[start..run.start + "sha512".size].lower_ascii()
+  for name in runs_of(before, name_bytes, "key".size) {
+    if names.ends_in_key(name.text(before)) {
+      for at in name.start..name.end { lead[at] = ' ' }
+    }
+  }
+
+  public_marks.any(mark => lead.contains(mark))
 }
 
 // Leaves out an option or the end of an escape, as in -k, \n or %3D.
