@@ -143,7 +143,8 @@ pub fn value_of(line: [u8], name: Span, is_code: Bool) -> Span? {
 
   if operator.is_empty() {
     if is_quoted_name { return value_beside(line, name, at) }
-    return if at > name.end { value_after_space(line, name, at, is_code) } else { none }
+    has_blank = line.skip(name.end, blanks) > name.end
+    return if has_blank { value_after_space(line, name, at, is_code) } else { none }
   }
 
   if is_code and string_in_code(line, at) is some(value) { return value }

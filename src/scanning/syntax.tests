@@ -45,6 +45,7 @@ test "a sentence or a prompt has no value" {
   expect value_in(
     each(
       "ask for the pw today",
+      "pw\u{a0}must\u{a0}be\u{a0}long",
       "# pw policy",
       `read -p "pw: " answer`,
       "login --pw --verbose",
