@@ -3,6 +3,7 @@
 import exec
 import json { Json }
 import unix
+import web
 import ./built { File, Grant, Made, Received, Snapshot, sign_up, start }
 
 const credential_count = 5_000
@@ -10,6 +11,7 @@ const copies_of_each = 4
 const grant_count = 1_000
 
 data Credential is Json { presence: Text, contractor_count: Int, file_count: Int }
+data Snapshots is Json { baseline: Int }
 data Register is Json { credentials: List<Credential>, total: Int }
 
 // Nearly 4 MiB, with a file for each copy. The values share a prefix, as one provider's keys do.
@@ -35,8 +37,15 @@ fn main() {
     _ = api.post_json<Received>("/projects/{project}/snapshots", json.encode(snapshot))
   }
 
+  move = web.Request { method: "PUT", body: :bytes("application/json", `{"snapshot":2}`) }
+  _ = api.request("/projects/{project}/baseline", move)
+
   _ = exec.stop(server, :kill, 0s)
   server = start()
+  if api.get_json<Snapshots>("/projects/{project}/snapshots").baseline != 2 {
+    panic("the baseline is wrong")
+  }
+
   expected = Credential { presence: "absent", contractor_count: 1, file_count: copies_of_each }
   register = api.get_json<Register>("/projects/{project}/credentials?limit=200")
   if register.total != credential_count or register.credentials != List.filled(200, expected) {
