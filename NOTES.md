@@ -33,7 +33,7 @@ The rest:
   certificates aren't taken for random secrets.
 - A value without quotes ends at what looks like the next command, setting or comment. A random one leaves
   out an option, an escape or a path before it. A random word that's mostly a known value is a copy of it.
-- A private key is known by its middle line. README.md says which copies count.
+- A private key is known by its middle line. README.md says how others are picked out, and which copies count.
 - An excerpt keeps punctuation, the name of a setting that begins the line, and the secret's own name.
   Secrets are `***`, and other words `…`.
 - A `hint` is the last 4 bytes of a value of 20 characters or more. A shorter one shows nothing.

@@ -63,9 +63,10 @@ has it, or the contractors who had left by then aren't listed. It can't be moved
 
 A value is picked out by its name, by the command or URL around it, or by its randomness.
 
-- Whitespace of any kind before or after a value without quotes isn't part of it. That's Unicode's, such as a
-  no-break space, and the zero-width U+200B and U+FEFF. Inside quotes it's kept. In a setting that begins
-  its line, so is a no-break space between two words, even if the second was meant as a command.
+- Whitespace of any kind at the end of a value without quotes isn't part of it, and nor is any after a
+  setting's `:` or `=`. That's Unicode's, such as a no-break space, and the zero-width U+200B and U+FEFF.
+  Inside quotes it's kept. In a setting that begins its line, so is a no-break space between two words,
+  even if the second was meant as a command.
 - `<password><![CDATA[tulip7]]></password>` has the value that's inside the CDATA. Only an element's first
   section is read, up to the end of its line, and only if no other text comes before it.
 - A value may be on the line below `password:`, `"password":`, `password =` or `<password>`. The name has to be
