@@ -1,9 +1,7 @@
 # Notes
 
 ## Open questions
-1. Does any saved data already have projects under two keys? It starts with either key, but a project
-   under the other one answers 500, and so does `GET /projects` for its team. Its client can delete it
-   by its id. Should the list skip such a project, or should its values be moved to the other key?
+None.
 
 ## Rules that must always hold
 1. No response shows a whole secret, even in the text around it.

@@ -114,6 +114,8 @@ snapshots from before it was recognized, and a contractor who could have seen it
 - Joining or logging in may repeat the account's own name, unmasked.
 - Values and excerpts that are already saved aren't repaired. If an earlier version misread a value,
   the next snapshot adds the right one as a new credential, so read the two together.
+- Data that an earlier version saved under two keys starts with either. A project under the other one
+  answers 500, and so does `GET /projects` for its team. Its client can delete it by its id.
 
 ## What's proved, and what isn't
 
