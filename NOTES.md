@@ -4,7 +4,7 @@
 None.
 
 ## Rules that must always hold
-1. No response shows a whole secret, even in the text around it.
+1. No response shows a whole secret, even in the text around it, and even one that's dismissed.
 2. A credential is closed only when it's confirmed revoked and absent from the latest snapshot.
 3. Deleting a secret from a file never clears the record of who could have seen it.
 4. A value is one credential, however many copies it has, and no leftover or returning copy is missed.
@@ -12,6 +12,8 @@ None.
 6. Every copy counts toward who could have seen it, whether or not anything there marks it as a secret.
 7. Moving the baseline never clears anyone who could have seen a credential, and only the client moves it.
 8. If any project has saved values and `REGISTER_KEY` opens none of them, the server doesn't start.
+9. A credential is never shown as dismissed once a snapshot has brought a new copy since it was last dismissed.
+10. Dismissing never closes a credential, and never clears anyone who could have seen it.
 
 ## Other rules
 The owner has settled these:
@@ -22,8 +24,9 @@ The owner has settled these:
 - A returning value's checklist starts again.
 - A backdated snapshot clears nobody who was already recorded. To go by the dates alone, submit old
   snapshots before the grants.
-- For now, a false alarm can't be dismissed. So a password that's also an ordinary word, such as
-  `postgres`, stays open while that word is in any file.
+- Anyone on the team may dismiss a credential that isn't closed, for the latest snapshot, or remove a
+  dismissal. A coincidence needs `revoke` confirmed, and goes when that's taken back.
+- A dismissal lapses for good when some file has more copies with a given excerpt than in the snapshot before.
 - Files aren't kept, so a value isn't looked for in snapshots from before it was recognized.
 
 The rest:
@@ -37,7 +40,7 @@ The rest:
 - A `hint` is the last 4 bytes of a value of 20 characters or more. A shorter one shows nothing.
 - Masking covers a project's own secrets, in text from people and files. The API's own words, ids,
   numbers and dates aren't masked.
-- Paths, names and excerpts are stored unencrypted. Values are encrypted.
+- Paths, names and excerpts are stored unencrypted. Values, and the reasons for dismissals, are encrypted.
 - Paths are relative, use `/` and are case-sensitive. A grant covers all below its folder, or `.` for all.
 - Days are in UTC, and a grant includes both of its own. With no `until`, the access hasn't ended.
 - A value counts as in a file from the day of the last snapshot without it to the day of the next.
@@ -47,7 +50,12 @@ The rest:
 - Of two snapshots that overlap, one may get 409 and has to be sent again. One that repeats an
   `idempotency-key` gets 409 `already_done`.
 - Once someone has left a team, repeating the key of any of their earlier writes gets 409 `already_done`.
-- The ranking puts open credentials first, then goes by contractors, and then by files, past or present.
+- So that no stale `dismissed` is shown, a repeated key also gets that 409 if its first reply had that status.
+- The ranking goes by status (open, dismissed, closed), then by contractors, and then by files, past or present.
+- An excerpt can change though its file doesn't, when a word near the copy is newly recognized as a secret.
+  That lapses a dismissal too.
+- A returning value leaves its lapsed coincidence on record, though it's no longer revoked. Setting `revoke`
+  to not done takes nothing back then, so it removes nothing.
 - Contractors' names that differ only in case or spacing are one contractor. Any run of whitespace is
   one space, so `Bob  Ng` is `Bob Ng`, but `BobNg` isn't.
 - A withdrawn grant stops counting, but stays in the list of grants. It can't be edited or restored.
