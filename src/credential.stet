@@ -1,6 +1,7 @@
 // One credential's history and replacement checklist. Its value isn't here, but in `Secrets`.
 import json { Json }
 import time { Date }
+import ./dismissal { Dismissal }
 import ./scanning/detect { Reason }
 import ./scanning/scan { Copies, Sighting }
 
@@ -57,6 +58,7 @@ pub data Credential {
   stays: List<Stay> = [],
   checklist: Checklist = Checklist {},
   returned_in: Stamp? = none,  // The last snapshot to have it after one that didn't.
+  dismissal: Dismissal? = none,
 }
 
 pub fn Credential.is_present(self) -> Bool { @stays.any(stay => stay.is_current()) }
@@ -67,6 +69,24 @@ pub fn Credential.is_closed(self) -> Bool {
     == (@checklist.revoke is not none and every stay in @stays { stay.gone_in is not none })
 
   @checklist.revoke is not none and not @is_present()
+}
+
+// The list shows them in this order.
+pub type Status = open | dismissed | closed
+
+pub fn Credential.status(self) -> Status {
+  claim (result is :closed) == @is_closed()
+
+  if @is_closed() { :closed } else if @dismissal is not none { :dismissed } else { :open }
+}
+
+// Confirms a step, or with none takes its confirmation back.
+pub fn Credential.mark(edit self, step: Step, take confirmation: Confirmation?) {
+  was_revoked = @checklist.revoke is not none
+  @checklist.set(step, confirmation)
+  if was_revoked and @checklist.revoke is none and @dismissal?.kind == :coincidence {
+    @dismissal = none
+  }
 }
 
 // A leftover is still in a file, though it's been replaced, revoked or removed from another.

@@ -87,6 +87,8 @@ pub fn assess(id: Int, take credential: Credential, grants: [Grant], baseline: I
 spec fn may_rank_above(upper: Assessed, lower: Assessed) -> Bool {
   if upper.credential.is_closed() != lower.credential.is_closed() {
     lower.credential.is_closed()
+  } else if upper.credential.status() != lower.credential.status() {
+    lower.credential.status() is :dismissed
   } else if upper.contractor_count != lower.contractor_count {
     upper.contractor_count > lower.contractor_count
   } else if upper.file_count != lower.file_count {
@@ -96,7 +98,8 @@ spec fn may_rank_above(upper: Assessed, lower: Assessed) -> Bool {
   }
 }
 
-// Puts the open credentials first, and of those the most exposed.
+// Puts the open credentials first and the closed ones last, and in each status the most exposed
+// first.
 pub fn rank(edit entries: List<Assessed>) {
   claim is_permutation(entries, old entries)
   claim every lower in 0..entries.size {
@@ -110,7 +113,14 @@ pub fn rank(edit entries: List<Assessed>) {
     }
   }
 
-  entries.sort_by(it => (it.credential.is_closed(), -it.contractor_count, -it.file_count, it.id))
+  // Nor has someone who stops at the first dismissed one.
+  claim every at, entry in entries {
+    if entry.credential.status() is :dismissed {
+      every later in entries[at..] { later.credential.status() is not :open }
+    }
+  }
+
+  entries.sort_by(it => (Int(it.credential.status()), -it.contractor_count, -it.file_count, it.id))
 }
 
 // `Credential.observe` claims `keeps_stays`, so this holds whatever a new snapshot has or lacks.

@@ -1,7 +1,7 @@
 // Puts a secret into every text that the service takes, and looks for it in every response.
 import server/scenarios { Reply, TestClient, anonymous, fill_in_path, served_routes }
 import server/two_worlds
-import ./scenes { add_project, let_read, mark, send, set_up_team, sign_up, with_server }
+import ./scenes { add_project, dismiss, let_read, mark, send, set_up_team, sign_up, with_server }
 
 test "no response shows a secret, even in text that was saved before it was known" with scenarios {
   with_server(() => {
@@ -99,6 +99,7 @@ const bodies: List<Text> = [
   `{"files":[{"path":"sunshine","content":"PW=sunshine"}],"taken_on":"2999-01-01"}`,
   `{"done":true}`,
   `{"snapshot":2}`,
+  `{"kind":"harmless","reason":"sunshine is a sample","snapshot":2}`,
 ]
 
 // The body cut short, and with a secret in place of each of its names and texts in turn.
@@ -130,6 +131,8 @@ fn replies_from(method: Str, pattern: Str) -> List<Reply> {
   project = add_project(cleo, "The sunshine shop")
   fay_id = cleo.post("{project}/team", `{"name":"fay-sunshine"}`).text_at("id")
   expect fill_project(cleo, fay, project, "sunshine", long_key).int_at("credentials.new") == 2
+  reason = "tulip7 isn't sunshine or {long_key}"
+  expect dismiss(fay, "{project}/credentials/1", 2, reason: reason).status() == 200
   grant_id = cleo.get("{project}/grants").text_at("grants.0.id")
 
   ids: List<Text> = ["sunshine", "1", "2", "3", "revoke", fay_id, grant_id]
@@ -194,13 +197,17 @@ test "no route shows a secret, whether it accepts a request or refuses it" with 
   expect never_accepted == []
 }
 
+// A teammate can confirm a guess with these (README.md), so a scene sends them without one.
+const guesses = [
+  "POST /projects/:project/grants",
+  "POST /projects/:project/snapshots",
+  "PUT /projects/:project/credentials/:id/dismissal",
+]
+
 // This also catches what a search can't, such as a secret's hash, its length or its place in an
 // order.
 test "no reply to the team depends on a secret's value, beyond a long one's hint" with scenarios {
   set_time_limit(120s)
-
-  // A teammate can confirm a guess with these (README.md), so the scene sends them without one.
-  guesses = ["POST /projects/:project/grants", "POST /projects/:project/snapshots"]
   two_worlds.run(with_server, except: guesses, worlds => {
     (cleo, fay, project) = set_up_team()
 
@@ -222,6 +229,33 @@ test "no reply to the team depends on a secret's value, beyond a long one's hint
     expect let_read(cleo, project, "Eve", ".").status() == 201
     expect send(fay, project, [("run.sh", "login tulip7")]).status() == 201
     worlds.also_get([1, 2, 3].map(id => "{project}/credentials/{id}"))
+  })
+}
+
+fn add_dismissed(member: TestClient, project: Str, value: Str) -> Reply {
+  _ = send(member, project, [(".env", "PW={value}")])
+  dismiss(member, "{project}/credentials/1", 1, reason: "{value} is a sample")
+}
+
+test "no reply depends on a dismissed value, which its reason quotes" with scenarios {
+  set_time_limit(120s)
+  two_worlds.run(with_server, except: guesses, worlds => {
+    (cleo, fay, project) = set_up_team()
+    olga = sign_up("olga")
+    _ = worlds.secretly_either(
+      owner: olga,
+      outsiders: [cleo],
+      () => {
+        _ = add_project(olga, "sunshine")
+        add_dismissed(fay, project, "sunshine")
+      },
+      () => {
+        _ = add_project(olga, "waterfalls")
+        add_dismissed(fay, project, "waterfalls")
+      },
+    )
+    expect cleo.get("{project}/credentials/1").text_at("status") == "dismissed"
+    expect mark(cleo, "{project}/credentials/1", "revoke").status() == 200
   })
 }
 

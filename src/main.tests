@@ -3,7 +3,7 @@ import json
 import server/access_test { Customer }
 import server/request_search
 import server/scenarios { day, kill, start, stored_rows, wait }
-import ./scenes { add_project, let_read, mark, send, set_baseline, sign_up, with_server }
+import ./scenes { add_project, dismiss, let_read, mark, send, set_baseline, sign_up, with_server }
 
 test "a project is saved once for each idempotency key, and survives a crash" with scenarios {
   with_server(() => {
@@ -26,6 +26,7 @@ fn set_up_customer(name: Str) -> Customer {
   _ = send(freelancer, project, [("{name}/.env", "PW=tulip7\nTOKEN=daisy8")])
   _ = send(freelancer, project, [("{name}/.env", "PW=tulip7")])
   _ = mark(freelancer, "{project}/credentials/1", "revoke")
+  _ = dismiss(freelancer, "{project}/credentials/1", 2, "coincidence", "{name}'s reason")
   _ = let_read(client, project, "{name}'s contractor", name)
   _ = set_baseline(client, project, 2)
   Customer {

@@ -5,18 +5,26 @@ import server/http { Request, Response, SignedIn }
 import server/private_rows { Private }
 import server/verbs { Verbs }
 import ./access
-import ./credential { Confirmation, Credential, Presence, Step }
+import ./credential { Confirmation, Credential, Presence, Status, Step }
+import ./dismissal { Dismissal, Kind }
 import ./exposure
 import ./grants
 import ./snapshots
 import ./state { database }
 import ./vault
-import ./views { Detail, Status, Summary }
+import ./views { Detail, Summary }
 
 pub fn add_routes(edit router: http.Router<Text>) {
   router.read("GET /projects/:project/credentials", list)
   router.read("GET /projects/:project/credentials/:id", show)
   router.write("PUT /projects/:project/credentials/:id/checklist/:step", mark_step)
+  router.write("DELETE /projects/:project/credentials/:id/dismissal", remove_dismissal)
+
+  // A stored hash of the request could give away a secret in its reason, and a stored reply could
+  // say `dismissed` after that has lapsed.
+  router.with(http.Options { sensitive: true }, group => {
+    group.write("PUT /projects/:project/credentials/:id/dismissal", dismiss)
+  })
 }
 
 type PageSize = Int where 1 <= it <= 200
@@ -29,7 +37,7 @@ data Wanted is http.Query {
 }
 
 fn Wanted.matches(self, credential: Credential) -> Bool {
-  (@status is none or @status == views.status_of(credential))
+  (@status is none or @status == credential.status())
     and (@presence is none or @presence == credential.presence())
 }
 
@@ -65,13 +73,18 @@ fn show(caller: SignedIn<Text>, request: Request, project: Str, id: Int) -> Deta
   credential = viewer.open(error.found(state.credentials.get((project, id))))
   known = vault.open(state, viewer)
   baseline = snapshots.baseline_of(state, viewer)
+  opened = credential.dismissal.map(dismissal => vault.open_reason(project, dismissal))
   request.compute(
-    () => views.detail(id, credential, grants.of_project(state, viewer), baseline, known)
+    () => views.detail(id, credential, opened, grants.of_project(state, viewer), baseline, known)
   )
 }
 
 data Mark is Json { done: Bool }
 data Marked is Json { status: Status, presence: Presence }
+
+fn marked(credential: Credential) -> Response {
+  http.json_of(200, Marked { status: credential.status(), presence: credential.presence() })
+}
 
 fn mark_step(
   caller: SignedIn<Text>,
@@ -86,11 +99,60 @@ fn mark_step(
     var credential = viewer.open(error.found(state.credentials.get((project, id))))
     member = error.found(tx.members.get(tx.user_id))
     confirmation = credential.checklist.get(step) else Confirmation { by: member.name, at: tx.now }
-    credential.checklist.set(step, if mark.done { confirmation } else { none })
+    credential.mark(step, if mark.done { confirmation } else { none })
     state.credentials.put((project, id), Private(project, credential))
-    http.json_of(200, Marked {
-      status: views.status_of(credential),
-      presence: credential.presence(),
-    })
+    marked(credential)
+  })
+}
+
+type ReasonText = Text
+  where it.size <= 200 and not it.is_blank(), "must be a text of up to 200 bytes, and not blank"
+
+data NewDismissal is Json { kind: Kind, reason: ReasonText, snapshot: Int }
+
+fn dismiss(
+  caller: SignedIn<Text>,
+  request: Request,
+  project: Str,
+  id: Int,
+  new: NewDismissal,
+) -> Response {
+  sealed_reason = vault.seal_reason(project, new.reason)
+  database.write(request, caller, (state, tx) => {
+    viewer = access.writer_for(state, tx, project)
+    var credential = viewer.open(error.found(state.credentials.get((project, id))))
+    if credential.is_closed() { fail error.conflict("It's closed already.", code: "closed") }
+    if new.snapshot != state.snapshots.count_under(project) {
+      fail error.conflict("That isn't the latest snapshot.", code: "not_latest")
+    }
+
+    if new.kind is :coincidence and credential.checklist.revoke is none {
+      fail error.conflict("A coincidence has to be confirmed revoked first.", code: "not_revoked")
+    }
+
+    member = error.found(tx.members.get(tx.user_id))
+    credential.dismissal = Dismissal {
+      kind: new.kind,
+      sealed_reason,
+      snapshot: new.snapshot,
+      by: member.name,
+      at: tx.now,
+    }
+
+    state.credentials.put((project, id), Private(project, credential))
+    marked(credential)
+  })
+}
+
+fn remove_dismissal(caller: SignedIn<Text>, request: Request, project: Str, id: Int) -> Response {
+  database.write(request, caller, (state, tx) => {
+    viewer = access.writer_for(state, tx, project)
+    credential = viewer.open(error.found(state.credentials.get((project, id))))
+    state.credentials.put((project, id), Private(project, Credential {
+      ..credential,
+      dismissal: none,
+    }))
+
+    http.empty(204)
   })
 }

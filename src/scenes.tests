@@ -48,6 +48,17 @@ pub fn mark(member: TestClient, credential: Str, step: Str, done: Bool = true) -
   member.put("{credential}/checklist/{step}", json.object().put("done", done).finish())
 }
 
+pub fn dismiss(
+  member: TestClient,
+  credential: Str,
+  snapshot: Int,
+  kind: Str = "harmless",
+  reason: Str = "A sample",
+) -> Reply {
+  body = json.object().put("kind", kind).put("reason", reason).put("snapshot", snapshot)
+  member.put("{credential}/dismissal", body.finish())
+}
+
 pub fn let_read(
   client: TestClient,
   project: Str,

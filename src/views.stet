@@ -2,7 +2,8 @@
 import format
 import json { Json }
 import time { Date }
-import ./credential { Credential, Presence, Stamp, Stay, Step }
+import ./credential { Credential, Presence, Stamp, Status, Stay, Step }
+import ./dismissal { Dismissal, Kind, Opened }
 import ./exposure { Assessed, Grant }
 import ./scanning/detect { Reason }
 import ./secrets { Redacted, Secrets }
@@ -27,14 +28,6 @@ pub fn grant_view(id: Str, grant: Grant, known: Secrets) -> GrantView {
   }
 }
 
-pub type Status = open | closed
-
-pub fn status_of(credential: Credential) -> Status {
-  claim (result is :closed) == credential.is_closed()
-
-  if credential.is_closed() { :closed } else { :open }
-}
-
 pub data Summary is Json {
   id: Int,
   status: Status,
@@ -49,11 +42,12 @@ pub data Summary is Json {
 
 pub fn summary(entry: Assessed, known: Secrets) -> Summary {
   claim (result.status is :closed) == entry.credential.is_closed()
+  claim result.status == entry.credential.status()
 
   Assessed { id, credential, contractor_count, file_count } = entry
   Summary {
     id,
-    status: status_of(credential),
+    status: credential.status(),
     presence: credential.presence(),
     revoked: credential.checklist.revoke is not none,
     found_by: credential.reason,
@@ -103,16 +97,25 @@ fn checklist_view(credential: Credential, known: Secrets) -> ChecklistView {
   }
 }
 
+pub data DismissalView { kind: Kind, reason: Redacted, snapshot: Int, by: Redacted, at: Moment }
+
+fn dismissal_view(opened: Opened, known: Secrets) -> DismissalView {
+  Dismissal { kind, snapshot, by, at, .. } = opened.dismissal
+  DismissalView { kind, reason: known.redact(opened.reason), snapshot, by: known.redact(by), at }
+}
+
 pub data Detail is Json {
   summary: format.Flat<Summary>,
   exposed_to: List<GrantView>,
   checklist: ChecklistView,
   history: List<StayView>,
+  dismissal: DismissalView?,
 }
 
 pub fn detail(
   id: Int,
   credential: Credential,
+  dismissal: Opened?,
   grants: [(Text, Grant)],
   baseline: Int,
   known: Secrets,
@@ -124,5 +127,6 @@ pub fn detail(
     exposed_to: exposing.map(((grant_id, grant)) => grant_view(grant_id, grant, known)),
     checklist: checklist_view(credential, known),
     history: credential.stays.map(stay => stay_view(stay, known)),
+    dismissal: dismissal.map(opened => dismissal_view(opened, known)),
   }
 }

@@ -1,0 +1,153 @@
+// Teammates set false alarms aside.
+import server/scenarios {
+  TestClient, checkpoint, count_writes_containing, kill, start, stored_rows,
+}
+import ./scenes { dismiss, let_read, mark, send, set_up_team, sign_up, with_server }
+
+const web_env = ("web/.env", "DB_PASSWORD=tulip7")
+
+// The password is gone from the first file, though its word isn't, and the sample has moved down.
+const second_files = [
+  ("ops/compose.yml", "image: postgres:13"),
+  ("web/.env.example", "# sample\nAPI_TOKEN=changeme"),
+  web_env,
+]
+
+// The credentials are postgres, changeme and tulip7, and the freelancer has dismissed the second.
+fn set_up_shop() -> (TestClient, TestClient, Text) {
+  (cleo, fay, project) = set_up_team()
+  _ = let_read(cleo, project, "Bob", "ops", "2024-01-01", "2024-06-30")
+  _ = send(fay, project, [
+    ("ops/compose.yml", "image: postgres:13\nPOSTGRES_PASSWORD: postgres"),
+    ("web/.env.example", "API_TOKEN=changeme"),
+    web_env,
+  ])
+  reply = dismiss(fay, "{project}/credentials/2", 1, reason: "changeme is a sample")
+  expect reply.status() == 200 and reply.body == `{"status":"dismissed","presence":"present"}`
+  (cleo, fay, project)
+}
+
+fn ranking(member: TestClient, project: Str, status: Str = "") -> List<Int> {
+  listed = member.get("{project}/credentials?status={status}")
+  List.filled_by(listed.int_at("total"), at => listed.int_at("credentials.{at}.id"))
+}
+
+test "a dismissed credential is listed after the open ones, even after a restart" with scenarios {
+  with_server(() => {
+    (cleo, _, project) = set_up_shop()
+    for _ in 0..2 {
+      expect ranking(cleo, project) == [1, 3, 2]
+      expect ranking(cleo, project, "open") == [1, 3] and ranking(cleo, project, "dismissed") == [2]
+      shown = cleo.get("{project}/credentials/2")
+      expect shown.text_at("dismissal.at").starts_with("2027-03-01T09:")
+      expect shown.json_at("dismissal").replace(shown.text_at("dismissal.at"), "")
+        == `{"kind":"harmless","reason":"*** is a sample","snapshot":1,"by":"fay","at":""}`
+      kill()
+      start([])
+    }
+  })
+}
+
+test "a refused dismissal changes nothing" with scenarios {
+  with_server(() => {
+    (_, fay, project) = set_up_shop()
+    (sam, third) = (sign_up("sam"), "{project}/credentials/3")
+    saved = stored_rows("credentials")
+    for snapshot in [-1, 0, 2] { expect dismiss(fay, third, snapshot).status() == 409 }
+    expect dismiss(fay, third, 1, "other").status() == 400
+    for reason in ["", " \n\u{a0}", "a".repeat(201), "€".repeat(67)] {
+      expect dismiss(fay, third, 1, reason: reason).status() == 400
+    }
+
+    expect dismiss(sam, third, 1).status() == 404
+    expect dismiss(fay, "{project}/credentials/9", 1).status() == 404
+    for id in [1, 2] {
+      expect dismiss(fay, "{project}/credentials/{id}", 1, "coincidence").status() == 409
+    }
+
+    expect stored_rows("credentials") == saved and ranking(fay, project, "open") == [1, 3]
+    expect dismiss(fay, third, 1, reason: "a".repeat(200)).status() == 200
+  })
+}
+
+test "a coincidence is dismissed only while it's confirmed revoked" with scenarios {
+  with_server(() => {
+    (_, fay, project) = set_up_shop()
+    first = "{project}/credentials/1"
+    _ = send(fay, project, second_files)
+    _ = mark(fay, first, "revoke")
+    expect dismiss(fay, first, 1, "coincidence").status() == 409
+    expect dismiss(fay, first, 2, "coincidence").body
+      == `{"status":"dismissed","presence":"leftover"}`
+    expect fay.get(first).text_at("exposed_to.0.contractor") == "Bob"
+    expect ranking(fay, project) == [3, 1, 2]
+
+    expect mark(fay, first, "deploy", done: false).text_at("status") == "dismissed"
+    expect mark(fay, first, "revoke", done: false).text_at("status") == "open"
+    expect not fay.get(first).contains("dismissal")
+    expect mark(fay, first, "revoke").text_at("status") == "open"
+    expect dismiss(fay, first, 2, "coincidence").text_at("status") == "dismissed"
+  })
+}
+
+test "a dismissed credential closes only when it's revoked and absent" with scenarios {
+  with_server(() => {
+    (_, fay, project) = set_up_shop()
+    second = "{project}/credentials/2"
+    _ = send(fay, project, [])
+    expect dismiss(fay, second, 2).body == `{"status":"dismissed","presence":"absent"}`
+    expect mark(fay, second, "revoke").text_at("status") == "closed"
+    expect dismiss(fay, second, 2).status() == 409
+    expect mark(fay, second, "revoke", done: false).text_at("status") == "dismissed"
+  })
+}
+
+test "a reason is never logged, or saved unencrypted" with scenarios {
+  with_server(() => {
+    since = checkpoint()
+    _ = set_up_shop()
+    expect count_writes_containing("web/.env.example") > 0
+    for text in ["changeme", "is a sample"] {
+      expect count_writes_containing(text) == 0 and since.places_reached(text).is_empty()
+    }
+  })
+}
+
+test "a reason is masked for a value that's only recognized later" with scenarios {
+  with_server(() => {
+    (_, fay, project) = set_up_team()
+    first = "{project}/credentials/1"
+    sample = ("a.env", "API_TOKEN=changeme")
+    _ = send(fay, project, [sample])
+    _ = dismiss(fay, first, 1, reason: "not zebra9")
+    _ = send(fay, project, [sample, ("b.env", "DB_PASSWORD=zebra9")])
+    expect ranking(fay, project, "dismissed") == [1] and ranking(fay, project, "open") == [2]
+    expect fay.get(first).text_at("dismissal.reason") == "not ***"
+    expect count_writes_containing("zebra9") == 0
+  })
+}
+
+test "anyone on the team replaces or removes a dismissal, which changes nothing else"
+    with scenarios {
+  with_server(() => {
+    (cleo, fay, project) = set_up_shop()
+    first = "{project}/credentials/1"
+    _ = mark(fay, first, "revoke")
+    before = fay.get(first)
+    _ = dismiss(fay, first, 1, "coincidence")
+    _ = dismiss(cleo, first, 1, reason: "Never used")
+    expect sign_up("sam").delete("{first}/dismissal").status() == 404
+    expect fay.delete("{project}/credentials/9/dismissal").status() == 404
+
+    shown = fay.get(first)
+    expect ["kind", "reason", "by"].map(field => shown.text_at("dismissal.{field}"))
+      == ["harmless", "Never used", "cleo"]
+    for field in ["presence", "exposed_to", "checklist", "history"] {
+      expect shown.json_at(field) == before.json_at(field)
+    }
+
+    for _ in 0..2 {
+      expect fay.delete("{first}/dismissal").status() == 204 and fay.get(first).body == before.body
+    }
+  })
+}
