@@ -1,7 +1,7 @@
 // One credential's history and replacement checklist. Its value isn't here, but in `Secrets`.
 import json { Json }
 import time { Date }
-import ./dismissal { Dismissal }
+import ./dismissal { Dismissal, has_new_copy }
 import ./scanning/detect { Reason }
 import ./scanning/scan { Copies, Sighting }
 
@@ -71,13 +71,18 @@ pub fn Credential.is_closed(self) -> Bool {
   @checklist.revoke is not none and not @is_present()
 }
 
+// Whether it has a dismissal that hasn't lapsed. It may be closed all the same.
+pub fn Credential.is_set_aside(self) -> Bool {
+  @dismissal is some(dismissal) and dismissal.lapsed_in is none
+}
+
 // The list shows them in this order.
 pub type Status = open | dismissed | closed
 
 pub fn Credential.status(self) -> Status {
   claim (result is :closed) == @is_closed()
 
-  if @is_closed() { :closed } else if @dismissal is not none { :dismissed } else { :open }
+  if @is_closed() { :closed } else if @is_set_aside() { :dismissed } else { :open }
 }
 
 // Confirms a step, or with none takes its confirmation back.
@@ -140,7 +145,8 @@ pub fn Credential.observe(edit self, copies: Copies, snapshot: Stamp, previous: 
     @checklist = Checklist {}
   }
 
-  var continuing = Set<Text>()
+  is_set_aside = @is_set_aside()
+  var continuing = Set<Text>(), lapses = false
   for at, edit stay in @stays {
     invariant every path in continuing {
       any i in 0..at { @stays[i].path == path and @stays[i].gone_in is none }
@@ -148,6 +154,7 @@ pub fn Credential.observe(edit self, copies: Copies, snapshot: Stamp, previous: 
 
     if not stay.is_current() { continue }
     if copies.get(stay.path) is some(sightings) {
+      if is_set_aside and has_new_copy(stay.sightings, sightings) { lapses = true }
       stay.sightings = sightings
       continuing.add(stay.path)
     } else {
@@ -158,6 +165,9 @@ pub fn Credential.observe(edit self, copies: Copies, snapshot: Stamp, previous: 
   for path, sightings in copies {
     if not continuing.has(path) {
       @stays.push(Stay { path, absent_before: previous, sightings })
+      if is_set_aside { lapses = true }
     }
   }
+
+  if lapses and edit @dismissal is some(dismissal) { dismissal.lapsed_in = snapshot.number }
 }

@@ -1,4 +1,6 @@
-// A teammate's word that a credential is a false alarm.
+// A teammate's word that a credential is a false alarm. It covers only the copies that were seen,
+// since today's sample may be tomorrow's password.
+import ./scanning/scan { Sighting }
 
 // A harmless value was never a secret. A coincidence was one, and what's left is only spelled the
 // same.
@@ -10,7 +12,20 @@ pub data Dismissal {
   snapshot: Int,        // The one that they looked at.
   by: Text,
   at: Moment,
+  lapsed_in: Int? = none,  // The first snapshot since then to bring a new copy.
 }
 
 // A dismissal with its reason decrypted, but not yet masked.
 pub data Opened { dismissal: Dismissal, reason: Text }
+
+// Whether a file has more copies with some excerpt than it had. Their lines don't matter.
+pub fn has_new_copy(earlier: [Sighting], later: [Sighting]) -> Bool {
+  had = count_by_excerpt(earlier)
+  count_by_excerpt(later).any((excerpt, count) => count > (had.get(excerpt) else 0))
+}
+
+fn count_by_excerpt(sightings: [Sighting]) -> Map<Text, Int> {
+  var counts = Map<Text, Int>()
+  for seen in sightings { counts.increment(seen.excerpt) }
+  counts
+}

@@ -74,7 +74,7 @@ test "a coincidence is dismissed only while it's confirmed revoked" with scenari
   with_server(() => {
     (_, fay, project) = set_up_shop()
     first = "{project}/credentials/1"
-    _ = send(fay, project, second_files)
+    expect send(fay, project, second_files).int_at("credentials.lapsed") == 0
     _ = mark(fay, first, "revoke")
     expect dismiss(fay, first, 1, "coincidence").status() == 409
     expect dismiss(fay, first, 2, "coincidence").body
@@ -149,5 +149,96 @@ test "anyone on the team replaces or removes a dismissal, which changes nothing 
     for _ in 0..2 {
       expect fay.delete("{first}/dismissal").status() == 204 and fay.get(first).body == before.body
     }
+  })
+}
+
+fn expect_lapsed(member: TestClient, credential: Str, snapshot: Int) {
+  shown = member.get(credential)
+  expect shown.text_at("status") == "open" and shown.int_at("dismissal.lapsed_in") == snapshot
+}
+
+test "a changed excerpt, a new file and a returning value each lapse a dismissal" with scenarios {
+  with_server(() => {
+    since = checkpoint()
+    (_, fay, project) = set_up_shop()
+    (first, second) = ("{project}/credentials/1", "{project}/credentials/2")
+    _ = send(fay, project, second_files)
+    _ = mark(fay, first, "revoke")
+    _ = dismiss(fay, first, 2, "coincidence", "postgres is the image")
+
+    third_files = [
+      ("ops/compose.yml", "POSTGRES_PASSWORD: postgres"),
+      second_files[1],
+      web_env,
+      ("ops/run.sh", "connect changeme"),
+    ]
+    _ = send(fay, project, third_files)
+    for credential in [first, second] { expect_lapsed(fay, credential, 3) }
+    _ = send(fay, project, second_files)
+    for credential in [first, second] { expect_lapsed(fay, credential, 3) }
+
+    for (credential, kind) in [(first, "coincidence"), (second, "harmless")] {
+      expect dismiss(fay, credential, 4, kind).text_at("status") == "dismissed"
+      expect not fay.get(credential).contains("lapsed_in")
+    }
+
+    _ = send(fay, project, [web_env])
+    for credential in [first, second] { expect fay.get(credential).text_at("presence") == "absent" }
+    expect ranking(fay, project, "closed") == [1] and ranking(fay, project, "dismissed") == [2]
+    expect ranking(fay, project) == [3, 2, 1]
+    expect dismiss(fay, first, 5, "coincidence").status() == 409
+
+    _ = send(fay, project, second_files)
+    for credential in [first, second] {
+      expect_lapsed(fay, credential, 6)
+      expect fay.get(credential).text_at("presence") == "returned"
+    }
+
+    expect fay.get(first).json_at("revoked") == "false"
+    _ = mark(fay, first, "revoke", done: false)  // There's no confirmation to take back.
+    expect_lapsed(fay, first, 6)
+
+    listed = fay.get("{project}/snapshots")
+    expect List.filled_by(6, at => listed.int_at("snapshots.{at}.credentials.lapsed"))
+      == [0, 0, 2, 0, 0, 2]
+    for value in ["postgres", "changeme", "tulip7"] {
+      expect since.places_reached(value).is_empty()
+    }
+  })
+}
+
+test "an extra copy lapses a dismissal, even if there were as many before" with scenarios {
+  with_server(() => {
+    (cleo, fay, project) = set_up_team()
+    (first, line) = ("{project}/credentials/1", "API_TOKEN=changeme\n")
+    _ = send(fay, project, [("a.env", line.repeat(2))])
+    _ = dismiss(fay, first, 1)
+    _ = send(fay, project, [("a.env", line)])
+    expect fay.get(first).text_at("status") == "dismissed"
+    _ = send(fay, project, [("a.env", line.repeat(2))])
+    expect_lapsed(fay, first, 3)
+
+    expect dismiss(fay, first, 3).text_at("status") == "dismissed"
+    for _ in 0..2 {
+      expect cleo.delete("{first}/dismissal").status() == 204
+      expect fay.get(first).text_at("status") == "open" and not fay.get(first).contains("dismissal")
+    }
+  })
+}
+
+test "so does a renamed file, or a new secret beside the copy, and it lapses only once"
+    with scenarios {
+  sample = ("a.env", "API_TOKEN=changeme # or zebra9")
+  files = each([("b.env", sample.1), ("c.env", "")], [sample, ("c.env", "PW=zebra9")])
+  with_server(() => {
+    (_, fay, project) = set_up_team()
+    first = "{project}/credentials/1"
+    _ = send(fay, project, [sample])
+    _ = dismiss(fay, first, 1)
+    expect send(fay, project, files).int_at("credentials.lapsed") == 1
+    expect send(fay, project, [("d.env", sample.1)]).int_at("credentials.lapsed") == 0
+    expect_lapsed(fay, first, 2)
+    expect fay.delete("{first}/dismissal").status() == 204
+      and not fay.get(first).contains("dismissal")
   })
 }

@@ -217,6 +217,7 @@ fn update_credentials(
     var credential = saved else Credential { reason: found.new_reasons[index - old_count] }
     credential.observe(copies, stamp, previous)
     tally.count(credential.presence())
+    if credential.dismissal?.lapsed_in == stamp.number { tally.lapsed += 1 }
     copies_on_record += credential.stays.sum(stay => stay.sightings.size)
     if saved != credential {
       state.credentials.put((project, index + 1), Private(project, credential))

@@ -7,16 +7,16 @@ test "each snapshot is checked for new, leftover and returning values" with scen
     (cleo, fay, project) = set_up_team()
     first = send(fay, project, [(".env", "PW=tulip7\nTOKEN=daisy8"), ("run.sh", "login tulip7")])
     expect first.json_at("credentials")
-      == `{"new":2,"present":2,"leftover":0,"returned":0,"absent":0}`
+      == `{"new":2,"present":2,"leftover":0,"returned":0,"absent":0,"lapsed":0}`
 
     kill()
     start([])
     second = send(fay, project, [(".env", "PW=poppy9"), ("run.sh", "login tulip7")])
     expect second.json_at("credentials")
-      == `{"new":1,"present":1,"leftover":1,"returned":0,"absent":1}`
+      == `{"new":1,"present":1,"leftover":1,"returned":0,"absent":1,"lapsed":0}`
     third = send(fay, project, [("notes", "daisy8")])
     expect third.json_at("credentials")
-      == `{"new":0,"present":0,"leftover":0,"returned":1,"absent":2}`
+      == `{"new":0,"present":0,"leftover":0,"returned":1,"absent":2,"lapsed":0}`
     expect cleo.get("{project}/snapshots").json_at("snapshots.2") == third.body
   })
 }

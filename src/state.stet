@@ -21,7 +21,14 @@ pub data Vault { sealed: Text }
 pub data Snapshot { taken_on: Date, received_at: Moment, file_count: Int, tally: Tally }
 
 // How a snapshot left the project's credentials. The new ones are also counted as present.
-pub data Tally { new: Int, present: Int = 0, leftover: Int = 0, returned: Int = 0, absent: Int = 0 }
+pub data Tally {
+  new: Int,
+  present: Int = 0,
+  leftover: Int = 0,
+  returned: Int = 0,
+  absent: Int = 0,
+  lapsed: Int = 0,  // How many dismissals lapsed in it.
+}
 
 pub fn Tally.count(edit self, presence: Presence) {
   match presence {

@@ -97,11 +97,25 @@ fn checklist_view(credential: Credential, known: Secrets) -> ChecklistView {
   }
 }
 
-pub data DismissalView { kind: Kind, reason: Redacted, snapshot: Int, by: Redacted, at: Moment }
+pub data DismissalView {
+  kind: Kind,
+  reason: Redacted,
+  snapshot: Int,
+  by: Redacted,
+  at: Moment,
+  lapsed_in: Int?,
+}
 
 fn dismissal_view(opened: Opened, known: Secrets) -> DismissalView {
-  Dismissal { kind, snapshot, by, at, .. } = opened.dismissal
-  DismissalView { kind, reason: known.redact(opened.reason), snapshot, by: known.redact(by), at }
+  Dismissal { kind, snapshot, by, at, lapsed_in, .. } = opened.dismissal
+  DismissalView {
+    kind,
+    reason: known.redact(opened.reason),
+    snapshot,
+    by: known.redact(by),
+    at,
+    lapsed_in,
+  }
 }
 
 pub data Detail is Json {
