@@ -101,6 +101,9 @@ fn mark_step(
     confirmation = credential.checklist.get(step) else Confirmation { by: member.name, at: tx.now }
     credential.mark(step, if mark.done { confirmation } else { none })
     state.credentials.put((project, id), Private(project, credential))
+
+    // A repeat of this request would get the stored reply, even once the dismissal had lapsed.
+    if credential.status() is :dismissed { tx.mark_response_secret() }
     marked(credential)
   })
 }
