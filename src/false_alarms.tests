@@ -1,6 +1,7 @@
 // Teammates set false alarms aside.
+import tasks
 import server/scenarios {
-  TestClient, checkpoint, count_writes_containing, kill, start, stored_rows,
+  Reply, TestClient, checkpoint, count_writes_containing, kill, start, stored_rows,
 }
 import ./scenes { dismiss, let_read, mark, send, set_up_team, sign_up, with_server }
 
@@ -27,8 +28,15 @@ fn set_up_shop() -> (TestClient, TestClient, Text) {
   (cleo, fay, project)
 }
 
+// Every read in this file goes through here, so none shows one of the shop's values.
+fn look(member: TestClient, path: Str) -> Reply {
+  reply = member.get(path)
+  for value in ["postgres", "changeme", "tulip7"] { expect not reply.contains(value) }
+  reply
+}
+
 fn ranking(member: TestClient, project: Str, status: Str = "") -> List<Int> {
-  listed = member.get("{project}/credentials?status={status}")
+  listed = look(member, "{project}/credentials?status={status}")
   List.filled_by(listed.int_at("total"), at => listed.int_at("credentials.{at}.id"))
 }
 
@@ -38,7 +46,7 @@ test "a dismissed credential is listed after the open ones, even after a restart
     for _ in 0..2 {
       expect ranking(cleo, project) == [1, 3, 2]
       expect ranking(cleo, project, "open") == [1, 3] and ranking(cleo, project, "dismissed") == [2]
-      shown = cleo.get("{project}/credentials/2")
+      shown = look(cleo, "{project}/credentials/2")
       expect shown.text_at("dismissal.at").starts_with("2027-03-01T09:")
       expect shown.json_at("dismissal").replace(shown.text_at("dismissal.at"), "")
         == `{"kind":"harmless","reason":"*** is a sample","snapshot":1,"by":"fay","at":""}`
@@ -79,12 +87,12 @@ test "a coincidence is dismissed only while it's confirmed revoked" with scenari
     expect dismiss(fay, first, 1, "coincidence").status() == 409
     expect dismiss(fay, first, 2, "coincidence").body
       == `{"status":"dismissed","presence":"leftover"}`
-    expect fay.get(first).text_at("exposed_to.0.contractor") == "Bob"
+    expect look(fay, first).text_at("exposed_to.0.contractor") == "Bob"
     expect ranking(fay, project) == [3, 1, 2]
 
     expect mark(fay, first, "deploy", done: false).text_at("status") == "dismissed"
     expect mark(fay, first, "revoke", done: false).text_at("status") == "open"
-    expect not fay.get(first).contains("dismissal")
+    expect not look(fay, first).contains("dismissal")
     expect mark(fay, first, "revoke").text_at("status") == "open"
     expect dismiss(fay, first, 2, "coincidence").text_at("status") == "dismissed"
   })
@@ -122,7 +130,7 @@ test "a reason is masked for a value that's only recognized later" with scenario
     _ = dismiss(fay, first, 1, reason: "not zebra9")
     _ = send(fay, project, [sample, ("b.env", "DB_PASSWORD=zebra9")])
     expect ranking(fay, project, "dismissed") == [1] and ranking(fay, project, "open") == [2]
-    expect fay.get(first).text_at("dismissal.reason") == "not ***"
+    expect look(fay, first).text_at("dismissal.reason") == "not ***"
     expect count_writes_containing("zebra9") == 0
   })
 }
@@ -133,13 +141,13 @@ test "anyone on the team replaces or removes a dismissal, which changes nothing 
     (cleo, fay, project) = set_up_shop()
     first = "{project}/credentials/1"
     _ = mark(fay, first, "revoke")
-    before = fay.get(first)
+    before = look(fay, first)
     _ = dismiss(fay, first, 1, "coincidence")
     _ = dismiss(cleo, first, 1, reason: "Never used")
     expect sign_up("sam").delete("{first}/dismissal").status() == 404
     expect fay.delete("{project}/credentials/9/dismissal").status() == 404
 
-    shown = fay.get(first)
+    shown = look(fay, first)
     expect ["kind", "reason", "by"].map(field => shown.text_at("dismissal.{field}"))
       == ["harmless", "Never used", "cleo"]
     for field in ["presence", "exposed_to", "checklist", "history"] {
@@ -147,13 +155,14 @@ test "anyone on the team replaces or removes a dismissal, which changes nothing 
     }
 
     for _ in 0..2 {
-      expect fay.delete("{first}/dismissal").status() == 204 and fay.get(first).body == before.body
+      expect fay.delete("{first}/dismissal").status() == 204
+        and look(fay, first).body == before.body
     }
   })
 }
 
 fn expect_lapsed(member: TestClient, credential: Str, snapshot: Int) {
-  shown = member.get(credential)
+  shown = look(member, credential)
   expect shown.text_at("status") == "open" and shown.int_at("dismissal.lapsed_in") == snapshot
 }
 
@@ -179,11 +188,14 @@ test "a changed excerpt, a new file and a returning value each lapse a dismissal
 
     for (credential, kind) in [(first, "coincidence"), (second, "harmless")] {
       expect dismiss(fay, credential, 4, kind).text_at("status") == "dismissed"
-      expect not fay.get(credential).contains("lapsed_in")
+      expect not look(fay, credential).contains("lapsed_in")
     }
 
     _ = send(fay, project, [web_env])
-    for credential in [first, second] { expect fay.get(credential).text_at("presence") == "absent" }
+    for credential in [first, second] {
+      expect look(fay, credential).text_at("presence") == "absent"
+    }
+
     expect ranking(fay, project, "closed") == [1] and ranking(fay, project, "dismissed") == [2]
     expect ranking(fay, project) == [3, 2, 1]
     expect dismiss(fay, first, 5, "coincidence").status() == 409
@@ -191,19 +203,16 @@ test "a changed excerpt, a new file and a returning value each lapse a dismissal
     _ = send(fay, project, second_files)
     for credential in [first, second] {
       expect_lapsed(fay, credential, 6)
-      expect fay.get(credential).text_at("presence") == "returned"
+      expect look(fay, credential).text_at("presence") == "returned"
     }
 
-    expect fay.get(first).json_at("revoked") == "false"
+    expect look(fay, first).json_at("revoked") == "false"
     _ = mark(fay, first, "revoke", done: false)  // There's no confirmation to take back.
     expect_lapsed(fay, first, 6)
 
-    listed = fay.get("{project}/snapshots")
+    listed = look(fay, "{project}/snapshots")
     expect List.filled_by(6, at => listed.int_at("snapshots.{at}.credentials.lapsed"))
       == [0, 0, 2, 0, 0, 2]
-    for value in ["postgres", "changeme", "tulip7"] {
-      expect since.places_reached(value).is_empty()
-    }
   })
 }
 
@@ -214,14 +223,15 @@ test "an extra copy lapses a dismissal, even if there were as many before" with 
     _ = send(fay, project, [("a.env", line.repeat(2))])
     _ = dismiss(fay, first, 1)
     _ = send(fay, project, [("a.env", line)])
-    expect fay.get(first).text_at("status") == "dismissed"
+    expect look(fay, first).text_at("status") == "dismissed"
     _ = send(fay, project, [("a.env", line.repeat(2))])
     expect_lapsed(fay, first, 3)
 
     expect dismiss(fay, first, 3).text_at("status") == "dismissed"
     for _ in 0..2 {
       expect cleo.delete("{first}/dismissal").status() == 204
-      expect fay.get(first).text_at("status") == "open" and not fay.get(first).contains("dismissal")
+      expect look(fay, first).text_at("status") == "open"
+        and not look(fay, first).contains("dismissal")
     }
   })
 }
@@ -239,7 +249,7 @@ test "so does a renamed file, or a new secret beside the copy, and it lapses onl
     expect send(fay, project, [("d.env", sample.1)]).int_at("credentials.lapsed") == 0
     expect_lapsed(fay, first, 2)
     expect fay.delete("{first}/dismissal").status() == 204
-      and not fay.get(first).contains("dismissal")
+      and not look(fay, first).contains("dismissal")
   })
 }
 
@@ -259,5 +269,38 @@ test "a repeated request neither renews a lapsed dismissal nor shows it as dismi
     }
 
     expect_lapsed(fay, second, 2)
+  })
+}
+
+test "a dismissal that races a new copy is refused, or else lapses" with scenarios {
+  with_server(() => {
+    (cleo, fay, project) = set_up_team()
+    first = "{project}/credentials/1"
+    _ = send(fay, project, [("a.env", "API_TOKEN=changeme")])
+    (sent, dismissed) = simulate(
+      only: [],
+      () => tasks.all(
+        () => send(fay, project, [("b.env", "API_TOKEN=changeme")]),
+        () => dismiss(cleo, first, 1),
+      ),
+    )
+    expect (dismissed.status(), sent.int_at("credentials.lapsed")) is (200, 1) | (409, 0)
+    expect look(fay, first).text_at("status") == "open"
+  })
+}
+
+test "a coincidence that races the taking back of its revocation doesn't stand" with scenarios {
+  with_server(() => {
+    (cleo, fay, project) = set_up_shop()
+    first = "{project}/credentials/1"
+    _ = mark(fay, first, "revoke")
+    _ = simulate(
+      only: [],
+      () => tasks.all(
+        () => mark(fay, first, "revoke", done: false),
+        () => dismiss(cleo, first, 1, "coincidence"),
+      ),
+    )
+    expect not look(fay, first).contains("dismiss")
   })
 }
