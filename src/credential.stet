@@ -1,7 +1,7 @@
 // One credential's history and replacement checklist. Its value isn't here, but in `Secrets`.
 import json { Json }
 import time { Date }
-import ./dismissal { Dismissal, has_new_copy }
+import ./dismissal { Dismissal, covers, has_new_copy }
 import ./scanning/detect { Reason }
 import ./scanning/scan { Copies, Sighting }
 
@@ -81,6 +81,8 @@ pub type Status = open | dismissed | closed
 
 pub fn Credential.status(self) -> Status {
   claim (result is :closed) == @is_closed()
+  claim (result is :dismissed)
+    == (not @is_closed() and @dismissal is some(Dismissal { lapsed_in: none, .. }))
 
   if @is_closed() { :closed } else if @is_set_aside() { :dismissed } else { :open }
 }
@@ -133,11 +135,52 @@ pub spec fn Credential.is_in_just(self, copies: Copies) -> Bool {
     }
 }
 
+// Each of these files holds the value already, in at least as many copies with each excerpt.
+pub spec fn Credential.already_has(self, copies: Copies) -> Bool {
+  every path, sightings in copies {
+    (any stay in @stays { stay.path == path and stay.gone_in is none }) and every stay in @stays {
+      if stay.path == path and stay.gone_in is none { covers(stay.sightings, sightings) }
+    }
+  }
+}
+
+fn Credential.would_gain_copy(self, copies: Copies) -> Bool {
+  claim result == not @already_has(copies)
+
+  var continuing = Set<Text>()
+  for at, stay in @stays {
+    invariant every done in @stays[..at] {
+      if done.gone_in is none and copies.has(done.path) { continuing.has(done.path) }
+    }
+
+    if stay.is_current() and copies.get(stay.path) is some(sightings) {
+      if has_new_copy(stay.sightings, sightings) { return true }
+      continuing.add(stay.path)
+    }
+  }
+
+  copies.any((path, _) => not continuing.has(path))
+}
+
+// A dismissal lapses in the first snapshot that brings a new copy, and is otherwise left as it is.
+pub spec fn Credential.dismissal_after(self, copies: Copies, snapshot: Stamp) -> Dismissal? {
+  dismissal = try @dismissal
+  if dismissal.lapsed_in is not none or @already_has(copies) { return dismissal }
+  Dismissal { ..dismissal, lapsed_in: snapshot.number }
+}
+
+pub spec fn gains_no_copy(earlier: [Stay], later: [Stay]) -> Bool {
+  later.size == earlier.size
+    and every i in 0..earlier.size { covers(earlier[i].sightings, later[i].sightings) }
+}
+
 // Takes in the copies that a new snapshot has, which may be none.
 pub fn Credential.observe(edit self, copies: Copies, snapshot: Stamp, previous: Stamp?) {
   claim keeps_stays(old @stays, @stays, snapshot)
   claim @is_in_just(copies)
   claim @is_closed() == (copies.is_empty() and old @checklist.revoke is not none)
+  claim @dismissal == (old self).dismissal_after(copies, snapshot)
+  claim if @is_set_aside() { gains_no_copy(old @stays, @stays) }
 
   // What brought the value back may have brought its account back too.
   if not @stays.is_empty() and not @is_present() and not copies.is_empty() {
@@ -145,16 +188,22 @@ pub fn Credential.observe(edit self, copies: Copies, snapshot: Stamp, previous: 
     @checklist = Checklist {}
   }
 
-  is_set_aside = @is_set_aside()
-  var continuing = Set<Text>(), lapses = false
+  if @is_set_aside() and @would_gain_copy(copies) and edit @dismissal is some(dismissal) {
+    dismissal.lapsed_in = snapshot.number
+  }
+
+  var continuing = Set<Text>()
   for at, edit stay in @stays {
     invariant every path in continuing {
       any i in 0..at { @stays[i].path == path and @stays[i].gone_in is none }
     }
 
+    invariant every done in (old @stays)[..at] {
+      if done.gone_in is none and copies.has(done.path) { continuing.has(done.path) }
+    }
+
     if not stay.is_current() { continue }
     if copies.get(stay.path) is some(sightings) {
-      if is_set_aside and has_new_copy(stay.sightings, sightings) { lapses = true }
       stay.sightings = sightings
       continuing.add(stay.path)
     } else {
@@ -163,11 +212,10 @@ pub fn Credential.observe(edit self, copies: Copies, snapshot: Stamp, previous: 
   }
 
   for path, sightings in copies {
+    invariant if @is_set_aside() { gains_no_copy(old @stays, @stays) }
+
     if not continuing.has(path) {
       @stays.push(Stay { path, absent_before: previous, sightings })
-      if is_set_aside { lapses = true }
     }
   }
-
-  if lapses and edit @dismissal is some(dismissal) { dismissal.lapsed_in = snapshot.number }
 }

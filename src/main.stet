@@ -7,6 +7,9 @@
 //   errors, and leaks.tests tries every route.
 // - A credential is closed while it's in a file or isn't revoked. See the claims in
 //   credential.stet, and those on `save` in snapshots.stet.
+// - A credential is shown as dismissed after a new copy has come. See the claims on
+//   `Credential.observe` and `save`. `State.rules` refuses a change that adds a copy under a
+//   dismissal, and register.stet stores no such reply for a repeated request.
 // - A change clears someone who could have seen a secret. record.stet proves that none does, and
 //   `State.rules` refuses any that loses a credential's history or a grant, or moves a baseline
 //   back.

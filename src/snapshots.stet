@@ -6,7 +6,7 @@ import server/http { Created, Reply, Request, Response, SignedIn }
 import server/private_rows { Private }
 import server/verbs { Verbs }
 import ./access { Viewer }
-import ./credential { Credential, Stamp, keeps_stays }
+import ./credential { Credential, Stamp, gains_no_copy, keeps_stays }
 import ./scanning/copy_rule { holds_copy }
 import ./scanning/scan { File, Scan }
 import ./state { database, Project, Snapshot, State, Tally }
@@ -132,6 +132,18 @@ fn save(
     }
   }
 
+  // No credential is left dismissed if the scan found a copy that it didn't have.
+  claim every key: (Text, Int) {
+    if succeeds
+        and key.0 == viewer.project()
+        and found.copies.get(key.1 - 1) is some(copies)
+        and state.credential(key)?.status() == :dismissed {
+      (old state).credential(key) is some(earlier)
+        and earlier.is_set_aside()
+        and earlier.already_has(copies)
+    }
+  }
+
   project = viewer.project()
   count = state.snapshots.count_under(project)
   previous = state.snapshots.get((project, count))
@@ -210,6 +222,18 @@ fn update_credentials(
     invariant every key: (Text, Int) {
       if key.0 == project and 1 <= key.1 <= index {
         state.credential(key) is some(done) and done.is_in_just(found.copies[key.1 - 1])
+      }
+    }
+
+    invariant every key: (Text, Int) {
+      if key.0 == project
+          and 1 <= key.1 <= index
+          and state.credential(key) is some(done)
+          and done.is_set_aside() {
+        (old state).credential(key) is some(earlier)
+          and done.dismissal == earlier.dismissal
+          and earlier.already_has(found.copies[key.1 - 1])
+          and gains_no_copy(earlier.stays, done.stays)
       }
     }
 

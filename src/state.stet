@@ -4,6 +4,7 @@ import server/private_rows { Private }
 import server/saved_state { Tx }
 import server/store
 import ./credential { Credential, Presence, Stay }
+import ./dismissal { has_new_copy }
 import ./exposure { Grant }
 import ./record
 
@@ -118,6 +119,15 @@ fn keeps_stay(earlier: Stay, later: Stay, earlier_snapshots: Int) -> Bool {
     and (later.gone_in == earlier.gone_in or has_just_ended)
 }
 
+// Whether `later` has only copies that `earlier` had, and no dismissal that's new but out of date.
+fn may_be_set_aside(earlier: Credential, later: Credential, latest_snapshot: Int) -> Bool {
+  (later.dismissal == earlier.dismissal or later.dismissal?.snapshot == latest_snapshot)
+    and later.stays.size == earlier.stays.size
+    and every at, stay in earlier.stays {
+      not has_new_copy(stay.sightings, later.stays[at].sightings)
+    }
+}
+
 pub State is saved_state.Stored {
   keeps_members = true
 
@@ -181,6 +191,17 @@ pub State is saved_state.Stored {
     kept_has_history =
       tx.keeps_rule("a credential's history lasts as long as its project", has_history)
     proved require kept_has_history
+
+    were_seen = credentials.all_changes(before.credentials, ((project, _), old_row, new_row) => {
+      reader = private_rows.read_as(project)
+      later = new_row?.read(reader) else return true
+      if not later.is_set_aside() { return true }
+      earlier = old_row?.read(reader) else return false
+      may_be_set_aside(earlier, later, snapshots.count_under(project))
+    })
+
+    kept_were_seen = tx.keeps_rule("a dismissal covers only the copies that were seen", were_seen)
+    proved require kept_were_seen
 
     has_grants = grants.all_changes(before.grants, ((project, _), old_row, new_row) => {
       reader = private_rows.read_as(project)

@@ -2,6 +2,8 @@
 // would notice if a rule were weakened or removed.
 
 import ./credential { Stamp }
+import ./dismissal { Dismissal }
+import ./scanning/scan { Sighting }
 
 const first_day = time.date(Moment.epoch())
 const second_day = time.date(Moment.epoch() + 24h)
@@ -149,6 +151,58 @@ test "a stay ends once, and only in a new snapshot" {
   put_credential(edit before, ".env", second)
   other_end: Stamp? = each(none, some(Stamp { ..second, taken_on: first_day }))
   expect not is_allowed_from(before, "fay", state => put_credential(edit state, ".env", other_end))
+}
+
+fn dismissed(snapshot: Int, lapsed_in: Int? = none) -> Dismissal {
+  Dismissal {
+    kind: :harmless,
+    sealed_reason: "",
+    snapshot,
+    by: "fay",
+    at: Moment.epoch(),
+    lapsed_in,
+  }
+}
+
+// Each of `files` has the excerpts of one file's copies, with spaces between them.
+fn put_copies(edit state: State, files: [Str], dismissal: Dismissal?, id: Int = 1) {
+  stays = List.filled_by(files.size, at => Stay {
+    path: "{at}.env",
+    absent_before: none,
+    sightings: files[at].words().map(excerpt => Sighting { line: 1, excerpt }),
+  })
+
+  state.credentials.put(("shop", id), Private("shop", Credential {
+    reason: :context,
+    stays,
+    dismissal,
+  }))
+}
+
+test "a dismissal covers only the copies that were seen" {
+  var before = busy_shop()
+  put_copies(edit before, ["a b"], dismissed(1))
+  for text in ["a a", "a b b", "c", "a b|a", "b a", "b"] {
+    files = text.split('|').list()
+    expect is_allowed_from(before, "fay", state => put_copies(edit state, files, dismissed(1)))
+      == (text == "b a" or text == "b")
+    expect is_allowed_from(before, "fay", state => put_copies(edit state, files, dismissed(1, 2)))
+  }
+
+  expect not is_allowed_from(
+    before,
+    "fay",
+    state => put_copies(edit state, ["a"], dismissed(1), id: 2),
+  )
+}
+
+test "a lapsed dismissal can only be made again for the latest snapshot" {
+  snapshot = each(1, 2, 3)
+  var before = busy_shop()
+  add_snapshot(edit before, 2)
+  put_copies(edit before, ["a"], dismissed(1, lapsed_in: 2))
+  expect is_allowed_from(before, "fay", state => put_copies(edit state, ["a"], dismissed(snapshot)))
+    == (snapshot == 2)
 }
 
 test "a grant lasts as long as its project, and can only be withdrawn" {
