@@ -9,7 +9,8 @@ pub data Made is Json { id: Text }
 pub data Grant is Json { contractor: Text, folder: Text, from: Text }
 pub data File { path: Text, content: Text }
 pub data Snapshot is Json { files: List<File> }
-pub data Received is Json { number: Int }
+pub data Tally { lapsed: Int }
+pub data Received is Json { number: Int, credentials: Tally }
 
 // Starts the server, and waits until it says that it's ready.
 pub fn start() -> exec.Child {
@@ -35,4 +36,13 @@ pub fn sign_up(name: Str) -> web.Client {
   token = api.post_json<Joined>("/join", account).token
   api.auth = web.bearer_from_secret(copy token, url)
   api
+}
+
+// Dismisses a credential as harmless, for the first snapshot.
+pub fn dismiss(member: web.Client, project: Str, id: Int, reason: Str) {
+  body = json.object().put("kind", "harmless").put("reason", reason).put("snapshot", 1).finish()
+  _ = member.request("/projects/{project}/credentials/{id}/dismissal", web.Request {
+    method: "PUT",
+    body: :bytes("application/json", body),
+  })
 }

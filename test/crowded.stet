@@ -3,7 +3,7 @@
 import exec
 import json { Json }
 import web
-import ./built { File, Grant, Made, Received, Snapshot, sign_up, start }
+import ./built { File, Grant, Made, Received, Snapshot, dismiss, sign_up, start }
 
 data Named is Json { name: Text }
 data ProjectList is Json { projects: List<Made> }
@@ -43,6 +43,8 @@ fn main() {
 
     _ = mal.post_json<Made>("/projects/{id}/grants", json.encode(grant))
   }
+
+  dismiss(mal, id, 1, costly(200, 0))
 
   // Each of these fails unless it gets a 200.
   _ = fay.request("/projects/{id}", web.Request {})

@@ -4,7 +4,7 @@ import exec
 import json { Json }
 import unix
 import web
-import ./built { File, Grant, Made, Received, Snapshot, sign_up, start }
+import ./built { File, Grant, Made, Received, Snapshot, dismiss, sign_up, start }
 
 const credential_count = 5_000
 const copies_of_each = 4
@@ -15,13 +15,18 @@ data Snapshots is Json { baseline: Int }
 data Register is Json { credentials: List<Credential>, total: Int }
 
 // Nearly 4 MiB, with a file for each copy. The values share a prefix, as one provider's keys do.
-fn largest_snapshot() -> Snapshot {
+fn largest_snapshot(setting: Str) -> Snapshot {
   files = List.filled_by(credential_count * copies_of_each, i => File {
     path: "sites/{i % grant_count}/{i}.env",
-    content: "API_KEY=sk_live_{(i % credential_count).zero_pad(24)}\n{"# padding ".repeat(11)}",
+    content: "{setting}=sk_live_{(i % credential_count).zero_pad(24)}\n{"# padding ".repeat(11)}",
   })
 
   Snapshot { files }
+}
+
+fn submit(api: web.Client, project: Str, snapshot: Snapshot, lapsed: Int) {
+  received = api.post_json<Received>("/projects/{project}/snapshots", json.encode(snapshot))
+  if received.credentials.lapsed != lapsed { panic("the wrong number of dismissals lapsed") }
 }
 
 fn main() {
@@ -33,9 +38,11 @@ fn main() {
     _ = api.post_json<Made>("/projects/{project}/grants", json.encode(grant))
   }
 
-  for snapshot in [largest_snapshot(), Snapshot { files: [] }] {
-    _ = api.post_json<Received>("/projects/{project}/snapshots", json.encode(snapshot))
-  }
+  submit(api, project, largest_snapshot("API_KEY"), lapsed: 0)
+  for id in 1..=credential_count { dismiss(api, project, id, "a".repeat(200)) }
+  submit(api, project, largest_snapshot("API_KEY"), lapsed: 0)
+  submit(api, project, largest_snapshot("TOKEN"), lapsed: credential_count)
+  submit(api, project, Snapshot { files: [] }, lapsed: 0)
 
   move = web.Request { method: "PUT", body: :bytes("application/json", `{"snapshot":2}`) }
   _ = api.request("/projects/{project}/baseline", move)
