@@ -9,8 +9,9 @@ tracks each one until former contractors can no longer use it. NOTES.md has the 
     export REGISTER_KEY=$(openssl rand -hex 32)
     tmp/main
 
-Keep `REGISTER_KEY`, apart from the data. It encrypts the secret values, and a project can't be read
-without it. If there are saved values and it opens none of them, the server says so and exits with 2.
+Keep `REGISTER_KEY`, apart from the data. It encrypts the secret values and the reasons for dismissals,
+and a project can't be read without it.
+If there are saved values and it opens none of them, the server says so and exits with 2.
 No row is changed, though the store rewrites its files whenever it's opened.
 
 `HOST`, `PORT` and `DATA` default to 127.0.0.1, 8080 and data/. Snapshots carry live secrets, so put TLS
@@ -46,18 +47,42 @@ The freelancer finds a password, revokes it and removes it. It's then closed, an
 | `POST`, `GET …/snapshots` | Takes **all** of the project's `files`, and optionally the day they were `taken_on`, or lists the snapshots and the `baseline` |
 | `PUT …/baseline` | Names a later `snapshot` as the baseline (client) |
 | `GET …/credentials` | Lists them by exposure. It takes `status`, `presence`, `offset` and `limit` |
-| `GET …/credentials/:id` | Shows who could have seen one, its checklist, and where it is and was |
+| `GET …/credentials/:id` | Shows who could have seen one, its checklist, any dismissal, and where it is and was |
 | `PUT …/credentials/:id/checklist/:step` | Sets `done` for `issue` (a new value), `deploy` (the new value) or `revoke` (the old one) |
+| `PUT`, `DELETE …/credentials/:id/dismissal` | Sets one aside as a false alarm, or removes its dismissal |
 | `GET /healthz` | Readiness |
 
-A credential's `status` is `open` or `closed`. Its `presence` is `present`, `absent`, `returned`, or
-`leftover`: still in a file, though it's been replaced, revoked or removed from another.
+A credential's `status` is `open`, `dismissed` or `closed`, and the list has them in that order. Its
+`presence` is `present`, `absent`, `returned`, or `leftover`: still in a file, though it's been replaced,
+revoked or removed from another.
 
 A value that's in a file in the baseline snapshot, or in an earlier one, is taken to have always been in
 that file. The baseline starts at 1. If the first snapshot lacked a folder, move it forward to one that
 has it, or the contractors who had left by then aren't listed. It can't be moved back.
 
     call $cleo -X PUT $project/baseline --json '{"snapshot":2}'
+
+## False alarms
+
+Anyone on the team may dismiss a credential that isn't closed, or remove its dismissal.
+
+    call $fay $project/snapshots --json '{"files":[{"path":".env.example","content":"API_TOKEN=changeme"}]}'
+    call $fay -X PUT $project/credentials/2/dismissal --json '{"kind":"harmless","reason":"A sample","snapshot":3}'
+
+- `kind` is `harmless` if the value was never a secret, or `coincidence` if it was one, and what's left is
+  only spelled the same. A coincidence needs `revoke` confirmed, and taking that back removes it.
+- `reason` isn't blank, and has up to 200 bytes. It's saved encrypted, and shown masked.
+- `snapshot` is the one that you looked at, which has to be the latest.
+
+A 409 has the code `closed`, `not_latest` or `not_revoked`. A new dismissal replaces any earlier one.
+
+A dismissal lapses when a snapshot brings a new copy: some file has more copies with a given excerpt than
+it had in the snapshot before. A copy that's removed, or moves to another line of its file, doesn't count.
+The credential is then open until someone dismisses it again, or it closes. Its `dismissal` shows
+`lapsed_in`, and the snapshot's `credentials` counts it as `lapsed`.
+
+A dismissal changes nothing else. The value is still masked and looked for, and it's `closed` once it's
+revoked and absent.
 
 ## Picking out secrets
 
@@ -107,6 +132,8 @@ snapshots from before it was recognized, and a contractor who could have seen it
   often as they like. So the service isn't for the open internet.
 - A grant's folder must match exactly, in its case and in how a letter such as `é` is encoded. One that
   covers no file lists nobody, and isn't flagged.
+- A line that changes but keeps its excerpt isn't noticed, so it lapses no dismissal. `echo changeme` and
+  `login changeme` are both `… ***`.
 - A grant that begins in the future counts already.
 - Only a project's own recognized values are masked, and a file's name isn't searched for new ones. So a
   reply may show another project's secret, a key that's only in a file's name, or an unrecognized
@@ -128,22 +155,28 @@ Proved for every route, including any that's added later:
 - While a project lasts, so do its snapshots, its grants and the record of which files held each
   credential. A snapshot never changes, and a grant can only be withdrawn.
 - A baseline only moves forward, and never past the last snapshot.
-- No change, such as moving the baseline, clears a contractor who could have seen a credential, unless it
-  withdraws their grant or deletes the project. This starts from an empty store, and rows that are already
-  saved aren't checked.
+- No change, such as a dismissal or moving the baseline, clears a contractor who could have seen a credential,
+  unless it withdraws their grant or deletes the project. This starts from an empty store, and rows that are
+  already saved aren't checked.
+- No change records a new copy of a credential and leaves it dismissed. One can only be dismissed, or
+  dismissed again, for the latest snapshot.
 
 Proved of the code that decides:
 - A scan finds each file that has a copy of a known value, by the rule above, and no file that lacks
   the value's bytes. Line numbers, and leaving out a short value inside a word, are only tested.
 - The snapshot route gives each credential the files that hold its own value, so it leaves none closed
   while one of those has a copy. That the values are all stored and read back in order is only tested.
-- A credential is closed exactly when it's confirmed revoked and is on record in no current file.
+- A credential is closed exactly when it's confirmed revoked and is on record in no current file. Any
+  other is dismissed exactly when it has a dismissal that hasn't lapsed.
+- A dismissal lapses in the first snapshot whose scan finds a new copy, and a snapshot changes it in no
+  other way. That the scan gives a file the right number of copies, with the right excerpts, is only tested.
 - A grant that isn't withdrawn lists its contractor if it covers a file on any day when the record says
   that a copy may have been there, however long ago if it was found by the baseline. It covers just its
   folder and what's below. Recording those days, and leaving out someone whose days don't overlap them,
   are only tested.
-- The ranking loses no credential, puts the open ones first, and then goes by how many different
-  contractors and files each has had. Filters, pages and merging a name's spellings are only tested.
+- The ranking loses no credential, puts the open ones first and the closed ones last, and then goes by how
+  many different contractors and files each has had. Filters, pages and merging a name's spellings are
+  only tested.
 - Adding a value that a project already has doesn't make a second entry.
 - A hint shows nothing of a value of under 20 characters, and at most the last 4 bytes of a longer one.
 
@@ -154,7 +187,7 @@ Checked by the compiler:
   and replies that are built by hand, are only tested.
 
 Checked at run time:
-- Each name, path and excerpt is searched for all of its project's known secrets before it's written
+- Each name, path, reason and excerpt is searched for all of its project's known secrets before it's written
   as JSON, and is withheld if masking leaves one. That search is proved to miss none.
 - The limits on a project's size.
 
@@ -163,6 +196,8 @@ Only tested:
   requests that are full of secrets. Another changes a project's secrets, and expects the same replies.
 - That nobody outside a team can tell that its project exists.
 - That the routes show what the code above decides. They're compared with a plain model of the register.
+- That a coincidence needs its revocation, the `lapsed` count, and that a repeated request doesn't show
+  a lapsed dismissal as dismissed.
 - Encryption on disk, refusing a wrong key, crashes and races.
 - That reads still answer on the costliest projects that the limits allow.
 - Picking out secrets. That's a heuristic, which misses some and reports some harmless values. The proofs
