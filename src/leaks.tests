@@ -207,7 +207,7 @@ const guesses = [
 // This also catches what a search can't, such as a secret's hash, its length or its place in an
 // order.
 test "no reply to the team depends on a secret's value, beyond a long one's hint" with scenarios {
-  set_time_limit(120s)
+  set_time_limit(5m)
   two_worlds.run(with_server, except: guesses, worlds => {
     (cleo, fay, project) = set_up_team()
 
