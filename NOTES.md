@@ -1,7 +1,12 @@
 # Notes
 
 ## Open questions
-None.
+- Should a skipped folder still be searched for the project's known values? The ticket says that the scan
+  passes over it, but a live password there would then be closed, or stay dismissed, and its readers go
+  unlisted. Rules 2, 4, 6 and 9 forbid that, so it's searched, and only new values are passed over.
+- Should a value that's first recognized in a folder that earlier snapshots skipped count as having been
+  there all along? For now it counts from the snapshot before, like any newly recognized value, so
+  contractors who had left by then are listed only once the client moves the baseline.
 
 ## Rules that must always hold
 1. No response shows a whole secret, even in the text around it, and even one that's dismissed.
@@ -14,6 +19,8 @@ None.
 8. If any project has saved values and `REGISTER_KEY` opens none of them, the server doesn't start.
 9. A credential is never shown as dismissed once a snapshot has brought a new copy since it was last dismissed.
 10. Dismissing never closes a credential, and never clears anyone who could have seen it.
+11. A file in a skipped folder never adds a credential to the list.
+12. A snapshot that skips nothing is judged exactly as it was before folders could be skipped.
 
 ## Other rules
 The owner has settled these:
@@ -28,8 +35,12 @@ The owner has settled these:
   dismissal. A coincidence needs `revoke` confirmed, and goes when that's taken back.
 - A dismissal lapses for good when some file has more copies with a given excerpt than in the snapshot before.
 - Files aren't kept, so a value isn't looked for in snapshots from before it was recognized.
+- A snapshot may `skip` up to 50 folders, for itself alone. They're written and matched like a grant's, but
+  `.` gets 400. `skipped` counts each of their files once, and `files` and the check of paths still cover them.
 
 The rest:
+- A copy of a known value in a skipped folder counts like any other, toward the limit on copies too. That
+  includes a value that another file adds in the same snapshot.
 - A secret has at least 4 bytes, or 20 if only its randomness marks it. UUIDs, labeled digests and
   certificates aren't taken for random secrets.
 - A value without quotes ends at what looks like the next command, setting or comment. A random one leaves
