@@ -1,5 +1,8 @@
 // Scans a snapshot. It learns the new values first, and then looks for every copy of every value
 // that the project has ever had, even where nothing marks that copy as a secret.
+//
+// Nothing is learned from a file in a skipped folder. Its copies still count, or skipping the
+// folder would close a credential that's still there.
 import error
 import ../paths { ProjectPath }
 import ../secrets { Secrets }
@@ -27,6 +30,7 @@ pub data Scan {
   secrets: Secrets,           // The values that were known, and then the new ones.
   new_reasons: List<Reason>,  // One for each new value.
   copies: List<Copies>,       // One for each value.
+  skipped_count: Int,         // How many files were in skipped folders.
 }
 
 // Whether `copies` has every file that holds a copy of the value, and none that lacks its bytes.
@@ -44,7 +48,7 @@ pub spec fn Scan.is_of(self, files: [File]) -> Bool {
     and every i, value in @secrets.all() { lists_files(@copies[i], value, files) }
 }
 
-pub fn run(take known: Secrets, files: [File]) -> Scan {
+pub fn run(take known: Secrets, files: [File], skip: [Text] = []) -> Scan {
   // A value keeps its index, which is what ties it to its credential.
   claim if succeeds {
     (old known).all().is_prefix_of(result.secrets.all())
@@ -53,18 +57,24 @@ pub fn run(take known: Secrets, files: [File]) -> Scan {
 
   claim if succeeds { result.is_of(files) }
 
-  var scan = Scan { secrets: known, new_reasons: [], copies: [] }
+  is_skipped = files.map(file => skip.any(folder => paths.is_inside(file.path, folder)))
+  skipped_count = is_skipped.count(skipped => skipped)
+  var scan = Scan { secrets: known, new_reasons: [], copies: [], skipped_count }
+
+  // A skipped file needs these too, since they can make a copy of a short value inside a word.
   findings = files.map(file => detect.findings_in(file.path, file.content))
 
   // Context goes first, since it says exactly where a value ends. A random word that's mostly a
   // known value, such as -pVALUE, is then a copy of that and not a new one.
   for at, file in files {
+    if is_skipped[at] { continue }
     for found in findings[at] {
       if found.reason is not :randomness { scan.learn(file, found) }
     }
   }
 
   for (at, found) in new_random_words(scan.secrets, files, findings) {
+    if is_skipped[at] { continue }
     word = found.span.text(files[at].content)
     if not is_mostly(secret_bytes(scan.secrets, word)) { scan.learn(files[at], found) }
   }

@@ -338,3 +338,58 @@ test "a snapshot with too many values, or too many bytes of them, is refused" {
   expect scan_of(["pw=rose"], large.secrets).copies.size == 2
   expect scan_of(["pw=tulip"], large.secrets) fails error.Error { status: 422, .. }
 }
+
+// One secret for each way of picking one out.
+const one_of_each: List<Text> = [
+  "PW=tulip7",
+  "run q7Zp2LmX9vRt4KbW8nYc",
+  "-----BEGIN PRIVATE KEY-----\n{"Hd3Jk8Ws".repeat(8)}\n-----END PRIVATE KEY-----",
+]
+
+test "a skipped file adds no value, however that would be picked out" {
+  files = [File { path: "vendor/a", content: each(one_of_each) }]
+  expect run(Secrets(), files).new_reasons.size == 1
+  expect run(Secrets(), files, ["vendor"]).new_reasons == []
+}
+
+test "a short value that only its context marks is still a copy in a skipped file" {
+  file = File { path: "vendor/a", content: "mysql TOKEN='$(x{"-ptest".pad_end(1_000)}'" }
+  expect run(scan_of(["PW=test"]).secrets, [file], ["vendor"]).copies[0].keys() == ["vendor/a"]
+}
+
+// Each of these is picked out, is a copy of one that is, or is part of a longer word.
+const skippable_lines: List<Text> = one_of_each
+  + ["TOKEN=daisy8", "login tulip7", "mysql -pdaisy8", "xtulip7", "x/q7Zp2LmX9vRt4KbW8nYc"]
+
+type Picks = List<u8> where it.size <= 8
+
+fn file_of(path: ProjectPath, picks: [u8]) -> File {
+  lines = picks.map(pick => copy skippable_lines[Int(pick) % skippable_lines.size])
+  File { path, content: lines.join("\n") }
+}
+
+test "a scan learns as if skipped files weren't sent, and finds copies as if they weren't skipped" (
+  earlier: Picks,
+  before: Picks,
+  own: Picks,
+  after: Picks,
+) {
+  known = run(Secrets(), [file_of("old", earlier)]).secrets
+  files = [file_of("lib/a", before), file_of("web/a", own), file_of("web/lib/a", after)]
+  scan = run(known, files, ["lib", "web/lib"])
+  alone = run(known, files[1..2])
+  expect scan.skipped_count == 2
+  expect scan.secrets.expose() == alone.secrets.expose() and scan.new_reasons == alone.new_reasons
+
+  unskipped = run(scan.secrets, files).copies[..scan.copies.size]
+  expect scan.copies.map(lines_by_file) == unskipped.map(lines_by_file)
+}
+
+test "copies in a skipped file count toward the limit, and its other secrets don't" {
+  file = File { path: "vendor/a", content: "pw=tulip7\n".repeat(20_001) }
+  expect run(Secrets(), [file], ["vendor"]).copies.is_empty()
+  expect run(scan_of(["pw=tulip7"]).secrets, [file], ["vendor"]) fails error.Error {
+    status: 422,
+    ..,
+  }
+}
