@@ -12,7 +12,7 @@ const omission = "…"
 const punctuation = ascii_set(" \t\"'`=:;,()[]\{\}<>@/#&?")
 const plain_name_bytes = ascii_set_where(c => c is 'a'..='z' | 'A'..='Z' | '_' | '.' | '-')
 
-// `is_secret` says of each byte of `content` whether it's part of a known secret.
+// `is_secret` says of each byte of `content` whether it's part of a secret.
 pub fn around(content: [u8], is_secret: [Bool], secret: Span) -> Text {
   var start = secret.start, end = secret.end
   while start > max(secret.start - reach, 0) and content[start - 1] != '\n' { start -= 1 }

@@ -393,3 +393,27 @@ test "copies in a skipped file count toward the limit, and its other secrets don
     ..,
   }
 }
+
+// The excerpt of tulip7 in a line of vendor/a.
+fn vendor_excerpt(line: Str, known: Secrets, skip: [Text]) -> Text {
+  scan = run(known, [File { path: "vendor/a", content: line }], skip)
+  scan.copies[0].values()[0][0].excerpt
+}
+
+test "a skipped file's excerpt masks the secrets that weren't learned from it" {
+  (line, shape) = each(
+    (`PW="@#&?@#&?" login tulip7`, `PW="***" … ***`),
+    ("qZpLmXvRtKbWnYcHdJkWsQeBnTzXu: tulip7", "***: ***"),
+  )
+  expect vendor_excerpt(line, scan_of(["PW=tulip7"]).secrets, ["vendor"]) == shape
+}
+
+// A changed excerpt would lapse a dismissal.
+test "skipping a file that was scanned before leaves its excerpts as they were" (seed: u8) {
+  key = random_key(seed)
+  for (lead, tail) in key_places + [("x/", ""), ("", "/x")] {
+    line = "login tulip7 {lead}{key}{tail}"
+    known = scan_of(["PW=tulip7", key, line]).secrets
+    expect vendor_excerpt(line, known, ["vendor"]) == vendor_excerpt(line, known, [])
+  }
+}
