@@ -9,6 +9,8 @@ pub type Folder = Text
   where it == top or is_plain(it),
     "must be a relative path such as config/live, or . for all folders"
 
+pub type Subfolder = Text where is_plain(it), "must be a relative path such as web/node_modules"
+
 fn is_plain(path: Str) -> Bool {
   path.size <= 512
     and not path.has('\\')

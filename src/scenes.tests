@@ -32,12 +32,12 @@ pub fn send(
   project: Str,
   files: [(Str, Str)],
   taken_on: Str = "2027-03-01",
+  skip: [Text] = [],
 ) -> Reply {
   listed = files.map(((path, content)) => File { path, content })
-  sender.post(
-    "{project}/snapshots",
-    json.object().put("taken_on", taken_on).put("files", listed).finish(),
-  )
+  var body = json.object().put("taken_on", taken_on).put("files", listed)
+  if not skip.is_empty() { body = body.put("skip", skip) }
+  sender.post("{project}/snapshots", body.finish())
 }
 
 pub fn set_baseline(member: TestClient, project: Str, snapshot: Int) -> Reply {

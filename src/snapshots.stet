@@ -7,6 +7,7 @@ import server/private_rows { Private }
 import server/verbs { Verbs }
 import ./access { Viewer }
 import ./credential { Credential, Stamp, gains_no_copy, keeps_stays }
+import ./paths { Subfolder }
 import ./scanning/copy_rule { holds_copy }
 import ./scanning/scan { File, Scan }
 import ./state { database, Project, Snapshot, State, Tally }
@@ -26,14 +27,22 @@ data SnapshotView is Json {
   taken_on: Date,
   received_at: Moment,
   files: Int,
+  skipped: Int,
   credentials: Tally,
 }
 
 data SnapshotList is Json { snapshots: List<SnapshotView>, baseline: Int }
 
 fn view(number: Int, snapshot: Snapshot) -> SnapshotView {
-  Snapshot { taken_on, received_at, file_count, tally } = snapshot
-  SnapshotView { number, taken_on, received_at, files: file_count, credentials: tally }
+  Snapshot { taken_on, received_at, file_count, tally, skipped_count } = snapshot
+  SnapshotView {
+    number,
+    taken_on,
+    received_at,
+    files: file_count,
+    skipped: skipped_count,
+    credentials: tally,
+  }
 }
 
 fn list(caller: SignedIn<Text>, request: Request, project: Str) -> SnapshotList {
@@ -72,7 +81,9 @@ fn move_baseline(caller: SignedIn<Text>, request: Request, project: Str, to: Bas
   })
 }
 
-data NewSnapshot is Json { files: List<File>, taken_on: Date? }
+type Skip = List<Subfolder> where it.size <= 50, "must have at most 50 folders"
+
+data NewSnapshot is Json { files: List<File>, taken_on: Date?, skip: Skip = [] }
 
 fn submit(caller: SignedIn<Text>, request: Request, project: Str, new: NewSnapshot) -> Response {
   earlier = database.state()
@@ -83,7 +94,7 @@ fn submit(caller: SignedIn<Text>, request: Request, project: Str, new: NewSnapsh
     fail error.bad_request("Two files have the same path.")
   }
 
-  found = request.compute(() => scan.run(known, new.files))
+  found = request.compute(() => scan.run(known, new.files, new.skip))
   new_vault = if found.new_reasons.is_empty() {
     none
   } else {
@@ -157,6 +168,7 @@ fn save(
     received_at: now,
     file_count: new.files.size,
     tally,
+    skipped_count: found.skipped_count,
   }
 
   state.snapshots.insert((project, stamp.number), Private(project, snapshot))

@@ -19,7 +19,14 @@ pub type Role = client | freelancer
 pub data Project { name: Text, baseline: Int = 1 }
 
 pub data Vault { sealed: Text }
-pub data Snapshot { taken_on: Date, received_at: Moment, file_count: Int, tally: Tally }
+
+pub data Snapshot {
+  taken_on: Date,
+  received_at: Moment,
+  file_count: Int,
+  tally: Tally,
+  skipped_count: Int = 0,  // How many of its files were in skipped folders.
+}
 
 // How a snapshot left the project's credentials. The new ones are also counted as present.
 pub data Tally {
