@@ -97,6 +97,7 @@ const bodies: List<Text> = [
   `{"files":[{"path":"sunshine","content":"PW=sunshine"},{"path":"a","content":""}],"taken_on":"2027-03-01"}`,
   `{"files":[{"path":"sunshine","content":"PW=sunshine"}],"taken_on":"2020-01-01"}`,
   `{"files":[{"path":"sunshine","content":"PW=sunshine"}],"taken_on":"2999-01-01"}`,
+  `{"files":[{"path":"sunshine/a","content":"PW=moonlight sunshine"}],"skip":["sunshine"]}`,
   `{"done":true}`,
   `{"snapshot":2}`,
   `{"kind":"harmless","reason":"sunshine is a sample","snapshot":2}`,

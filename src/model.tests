@@ -14,6 +14,9 @@ const statuses: List<Text> = ["open", "dismissed", "closed"]
 // Each folder, with the files that are in it.
 const folders: List<(Text, List<Int>)> = [(".", [0, 1, 2]), ("web", [0, 1]), ("web/old", [1])]
 
+// The same for the folders that a snapshot may skip.
+const skippable: List<(Text, List<Int>)> = [("web", [0, 1]), ("web/old", [1]), ("webhooks", [2])]
+
 type Pick = Int where 0 <= it < 3
 type Day = Int where 0 <= it <= 8
 type SnapshotNumber = Int where 1 <= it <= 4
@@ -26,6 +29,7 @@ data Access { contractor: Pick, folder: Pick, first: Day, more_days: Pick }
 type Action =
   | submit(lines: Lines, days_later: Pick)
   | resubmit(dropped: Pick, added: Line?)  // The last snapshot, with few changes or none.
+  | submit_skipping(lines: Lines, folder: Pick, another: Pick)
   | grant(Access)
   | withdraw(Pick)
   | confirm(credential: Pick, step: Pick, done: Bool)
@@ -87,7 +91,7 @@ fn Model.files_of(self, value: Int) -> List<Int> {
   [0, 1, 2].filter(file => @snapshots.any(taken => taken.held.has((file, value))))
 }
 
-fn Model.submit(edit self, lines: [Line], day: Int) {
+fn Model.submit(edit self, lines: [Line], day: Int, skipped_files: Set<Int>) {
   for at in 0..@tracked.size {
     value = @tracked[at].value
     if not @is_present(value) and lines.any(line => line.value == value) {
@@ -96,6 +100,7 @@ fn Model.submit(edit self, lines: [Line], day: Int) {
   }
 
   for line in lines.sorted_by(line => line.file) {
+    if skipped_files.has(line.file) { continue }
     if line.is_named and not @tracked.any(known => known.value == line.value) {
       @tracked.push(Tracked { value: line.value })
     }
@@ -177,7 +182,14 @@ fn Model.row(self, at: Int) -> Row {
   }
 }
 
-fn Model.send(edit self, lines: [Line], days_later: Int, client: TestClient, project: Str) {
+fn Model.send(
+  edit self,
+  lines: [Line],
+  days_later: Int,
+  client: TestClient,
+  project: Str,
+  skip: [Pick] = [],
+) {
   day = (@snapshots.last()?.day else 2) + days_later
   var contents = List.filled(files.size, Text())
   for line in lines {
@@ -185,8 +197,10 @@ fn Model.send(edit self, lines: [Line], days_later: Int, client: TestClient, pro
   }
 
   sent = List.filled_by(files.size, at => (files[at][..], contents[at][..]))
-  expect send(client, project, sent, date(day)).status() == 201
-  @submit(lines, day)
+  reply = send(client, project, sent, date(day), skip.map(at => copy skippable[at].0))
+  skipped_files = Set.of(skip.flat_map(at => copy skippable[at].1))
+  expect reply.status() == 201 and reply.int_at("skipped") == skipped_files.size
+  @submit(lines, day, skipped_files)
 }
 
 fn Model.dismiss(edit self, at: Int, kind: Str, snapshot: Int, client: TestClient, project: Str) {
@@ -213,6 +227,7 @@ fn Model.act(edit self, action: Action, client: TestClient, project: Str) {
       if added is some(line) { lines.push(line) }
       @send(lines, 0, client, project)
     }
+    :submit_skipping(lines, folder, another) => @send(lines, 1, client, project, [folder, another])
     :grant(access) => {
       Access { contractor, folder, first, more_days } = access
       (from, until) = (date(first), date(first + more_days))

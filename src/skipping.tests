@@ -1,6 +1,6 @@
 // A snapshot may skip folders of other people's code.
 import server/scenarios { Reply, TestClient, kill, start }
-import ./scenes { send, set_up_team, with_server }
+import ./scenes { dismiss, let_read, mark, send, set_baseline, set_up_team, with_server }
 
 // An accepted snapshot's `files`, `skipped` and `new`.
 fn counts(reply: Reply) -> (Int, Int, Int) {
@@ -90,5 +90,67 @@ test "a skipped file's secrets don't count toward the project's limit" with scen
     files = [("vendor/big.env", content[..])]
     expect send(fay, project, files).status() == 422
     expect counts(send(fay, project, files, skip: ["vendor"])) == (1, 1, 0)
+  })
+}
+
+// The status and presence of the project's first credential.
+fn standing(member: TestClient, project: Str) -> (Text, Text) {
+  shown = member.get("{project}/credentials/1")
+  (shown.text_at("status"), shown.text_at("presence"))
+}
+
+test "skipping its folder doesn't close a credential, or hide its return" with scenarios {
+  with_server(() => {
+    (_, fay, project) = set_up_team()
+    files = [("vendor/.env", "PW=tulip7")]
+    _ = send(fay, project, files)
+    _ = mark(fay, "{project}/credentials/1", "revoke")
+    expect counts(send(fay, project, files, skip: ["vendor"])) == (1, 1, 0)
+    expect standing(fay, project) == ("open", "leftover")
+
+    _ = send(fay, project, [("vendor/.env", "PW=")], skip: ["vendor"])
+    expect standing(fay, project) == ("closed", "absent")
+    _ = send(fay, project, files, skip: ["vendor"])
+    expect standing(fay, project) == ("open", "returned")
+  })
+}
+
+test "a new value's copy in a skipped folder lists that folder's readers" with scenarios {
+  with_server(() => {
+    (cleo, fay, project) = set_up_team()
+    _ = let_read(cleo, project, "Bob", "vendor")
+    files = [("vendor/run.sh", "login tulip7"), ("web/.env", "PW=tulip7")]
+    expect counts(send(fay, project, files, skip: ["vendor"])) == (2, 1, 1)
+    shown = fay.get("{project}/credentials/1")
+    expect shown.int_at("file_count") == 2 and shown.text_at("exposed_to.0.contractor") == "Bob"
+  })
+}
+
+test "a dismissal outlasts skipping its folder, but not a new copy there" with scenarios {
+  with_server(() => {
+    (_, fay, project) = set_up_team()
+    sample = ("vendor/.env", "API_TOKEN=changeme")
+    _ = send(fay, project, [sample])
+    _ = dismiss(fay, "{project}/credentials/1", 1)
+    _ = send(fay, project, [sample], skip: ["vendor"])
+    _ = send(fay, project, [sample])
+    expect standing(fay, project) == ("dismissed", "present")
+
+    copied = send(fay, project, [sample, ("vendor/run.sh", "login changeme")], skip: ["vendor"])
+    expect copied.int_at("credentials.lapsed") == 1
+    expect standing(fay, project) == ("open", "present")
+  })
+}
+
+test "moving the baseline lists the past readers of a folder that was skipped" with scenarios {
+  with_server(() => {
+    (cleo, fay, project) = set_up_team()
+    _ = let_read(cleo, project, "Bob", "vendor")
+    files = [("vendor/.env", "PW=tulip7")]
+    _ = send(fay, project, files, skip: ["vendor"])
+    _ = send(fay, project, files)
+    expect fay.get("{project}/credentials/1").int_at("contractor_count") == 0
+    _ = set_baseline(cleo, project, 2)
+    expect fay.get("{project}/credentials/1").int_at("contractor_count") == 1
   })
 }
