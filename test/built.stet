@@ -8,9 +8,9 @@ data Joined is Json { token: Text }
 pub data Made is Json { id: Text }
 pub data Grant is Json { contractor: Text, folder: Text, from: Text }
 pub data File { path: Text, content: Text }
-pub data Snapshot is Json { files: List<File> }
-pub data Tally { lapsed: Int }
-pub data Received is Json { number: Int, credentials: Tally }
+pub data Snapshot is Json { files: List<File>, skip: List<Text> = [] }
+pub data Tally { present: Int, lapsed: Int }
+pub data Received is Json { number: Int, skipped: Int, credentials: Tally }
 
 // Starts the server, and waits until it says that it's ready.
 pub fn start() -> exec.Child {

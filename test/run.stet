@@ -29,6 +29,16 @@ fn submit(api: web.Client, project: Str, snapshot: Snapshot, lapsed: Int) {
   if received.credentials.lapsed != lapsed { panic("the wrong number of dismissals lapsed") }
 }
 
+// Skips as many folders as it may, and only the last one has any files.
+fn submit_skipping(api: web.Client, project: Str, snapshot: Snapshot) {
+  skip = List.filled_by(49, i => "sites/{grant_count + i}") + ["sites"]
+  body = json.encode(Snapshot { ..snapshot, skip })
+  received = api.post_json<Received>("/projects/{project}/snapshots", body)
+  if received.skipped != snapshot.files.size or received.credentials.present != credential_count {
+    panic("the skipped files were miscounted, or their copies were missed")
+  }
+}
+
 fn main() {
   var server = start()
   api = sign_up("cleo")
@@ -41,6 +51,7 @@ fn main() {
   submit(api, project, largest_snapshot("API_KEY"), lapsed: 0)
   for id in 1..=credential_count { dismiss(api, project, id, "a".repeat(200)) }
   submit(api, project, largest_snapshot("API_KEY"), lapsed: 0)
+  submit_skipping(api, project, largest_snapshot("API_KEY"))
   submit(api, project, largest_snapshot("TOKEN"), lapsed: credential_count)
   submit(api, project, Snapshot { files: [] }, lapsed: 0)
 
