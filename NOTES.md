@@ -41,6 +41,7 @@ The owner has settled these:
 The rest:
 - A copy of a known value in a skipped folder counts like any other, toward the limit on copies too. That
   includes a value that another file adds in the same snapshot.
+- A `skip` of `null` is the same as none.
 - In an excerpt from a skipped file, what would have been picked out is `***` too, though it isn't listed.
 - A secret has at least 4 bytes, or 20 if only its randomness marks it. UUIDs, labeled digests and
   certificates aren't taken for random secrets.

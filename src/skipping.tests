@@ -79,6 +79,7 @@ test "a bad list of folders, or a bad path inside one, is refused and saves noth
     expect fay.get("{project}/snapshots").int_at("snapshots.size") == 0
 
     expect counts(fay.post("{project}/snapshots", `{"files":[],"skip":[]}`)) == (0, 0, 0)
+    expect counts(fay.post("{project}/snapshots", `{"files":[],"skip":null}`)) == (0, 0, 0)
     expect counts(send(fay, project, [], skip: folders[..50])) == (0, 0, 0)
   })
 }

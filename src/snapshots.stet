@@ -83,7 +83,7 @@ fn move_baseline(caller: SignedIn<Text>, request: Request, project: Str, to: Bas
 
 type Skip = List<Subfolder> where it.size <= 50, "must have at most 50 folders"
 
-data NewSnapshot is Json { files: List<File>, taken_on: Date?, skip: Skip = [] }
+data NewSnapshot is Json { files: List<File>, taken_on: Date?, skip: Skip? }
 
 fn submit(caller: SignedIn<Text>, request: Request, project: Str, new: NewSnapshot) -> Response {
   earlier = database.state()
@@ -94,7 +94,7 @@ fn submit(caller: SignedIn<Text>, request: Request, project: Str, new: NewSnapsh
     fail error.bad_request("Two files have the same path.")
   }
 
-  found = request.compute(() => scan.run(known, new.files, new.skip))
+  found = request.compute(() => scan.run(known, new.files, new.skip else []))
   new_vault = if found.new_reasons.is_empty() {
     none
   } else {
