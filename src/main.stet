@@ -15,6 +15,8 @@
 //   back.
 // - A copy of a known value is missed. See the claims on `run` in scanning/scan.stet. That the
 //   value is picked out exactly is tested in scanning/detect.tests and scanning/scan.tests.
+// - A skipped folder adds a credential, or hides a copy of a known one. See the claims on `run` and
+//   `save`, whose claims about copies cover every file that was sent.
 // - Someone outside a team reads or changes its project. See access.stet and `State.rules`.
 // - Projects are encrypted under different keys. `main` doesn't serve with a key that opens none of
 //   the saved values, which vault.tests tries.

@@ -85,6 +85,8 @@ type Skip = List<Subfolder> where it.size <= 50, "must have at most 50 folders"
 
 data NewSnapshot is Json { files: List<File>, taken_on: Date?, skip: Skip? }
 
+fn NewSnapshot.folders_to_skip(self) -> [Text] { @skip else [] }
+
 fn submit(caller: SignedIn<Text>, request: Request, project: Str, new: NewSnapshot) -> Response {
   earlier = database.state()
   known = vault.open(earlier, access.viewer_for(earlier, caller, project))
@@ -94,7 +96,8 @@ fn submit(caller: SignedIn<Text>, request: Request, project: Str, new: NewSnapsh
     fail error.bad_request("Two files have the same path.")
   }
 
-  found = request.compute(() => scan.run(known, new.files, new.skip else []))
+  found = request.compute(() => scan.run(known, new.files, new.folders_to_skip()))
+  prove found.adds_only_outside(new.files, new.folders_to_skip())
   new_vault = if found.new_reasons.is_empty() {
     none
   } else {
@@ -110,6 +113,7 @@ fn submit(caller: SignedIn<Text>, request: Request, project: Str, new: NewSnapsh
     }
 
     if new_vault is some(sealed) { state.vaults.put(project, Private(project, sealed)) }
+    prove found.adds_only_outside(new.files, new.folders_to_skip())
     Created(save(edit state, viewer, new, found, tx.now)).respond()
   })
 }
@@ -122,6 +126,7 @@ fn save(
   now: Moment,
 ) -> SnapshotView {
   proved require found.is_of(new.files)
+  proved require found.adds_only_outside(new.files, new.folders_to_skip())
 
   // Each credential gets the copies of its own value, from the files that were sent.
   claim every key: (Text, Int) {
@@ -152,6 +157,14 @@ fn save(
       (old state).credential(key) is some(earlier)
         and earlier.is_set_aside()
         and earlier.already_has(copies)
+    }
+  }
+
+  // A credential is added only for a value that's picked out outside the skipped folders.
+  claim every key: (Text, Int) {
+    if succeeds and (old state).credential(key) is none and state.credential(key) is not none {
+      found.secrets.all().get(key.1 - 1) is some(value)
+        and scan.is_picked_outside(value, new.files, new.folders_to_skip())
     }
   }
 
@@ -215,6 +228,23 @@ fn update_credentials(
     }
   }
 
+  claim every key: (Text, Int) {
+    if succeeds and (old state).credential(key) is none and state.credential(key) is not none {
+      found.copies.size - found.new_reasons.size < key.1 <= found.copies.size and key.1 >= 1
+    }
+  }
+
+  claim every key: (Text, Int) {
+    if succeeds
+        and key.0 == viewer.project()
+        and found.copies.get(key.1 - 1) is some(copies)
+        and state.credential(key)?.is_set_aside() == true {
+      (old state).credential(key) is some(earlier)
+        and earlier.is_set_aside()
+        and earlier.already_has(copies)
+    }
+  }
+
   project = viewer.project()
   old_count = found.copies.size - found.new_reasons.size
   var tally = Tally { new: found.new_reasons.size }, copies_on_record = 0
@@ -246,6 +276,12 @@ fn update_credentials(
           and done.dismissal == earlier.dismissal
           and earlier.already_has(found.copies[key.1 - 1])
           and gains_no_copy(earlier.stays, done.stays)
+      }
+    }
+
+    invariant every key: (Text, Int) {
+      if (old state).credential(key) is none and state.credential(key) is not none {
+        key.1 > old_count
       }
     }
 

@@ -48,6 +48,23 @@ pub spec fn Scan.is_of(self, files: [File]) -> Bool {
     and every i, value in @secrets.all() { lists_files(@copies[i], value, files) }
 }
 
+// Whether the value is picked out in a file that's in none of the skipped folders.
+pub spec fn is_picked_outside(value: [u8], files: [File], skip: [Text]) -> Bool {
+  any file in files {
+    (every folder in skip { not paths.is_inside(file.path, folder) })
+      and any found in detect.findings_in(file.path, file.content) {
+        found.span.text(file.content) == value
+      }
+  }
+}
+
+pub spec fn Scan.adds_only_outside(self, files: [File], skip: [Text]) -> Bool {
+  opaque
+  every i, value in @secrets.all() {
+    if i >= @secrets.count() - @new_reasons.size { is_picked_outside(value, files, skip) }
+  }
+}
+
 pub fn run(take known: Secrets, files: [File], skip: [Text] = []) -> Scan {
   // A value keeps its index, which is what ties it to its credential.
   claim if succeeds {
@@ -56,6 +73,7 @@ pub fn run(take known: Secrets, files: [File], skip: [Text] = []) -> Scan {
   }
 
   claim if succeeds { result.is_of(files) }
+  claim if succeeds { result.adds_only_outside(files, skip) }
 
   is_skipped = files.map(file => skip.any(folder => paths.is_inside(file.path, folder)))
   skipped_count = is_skipped.count(skipped => skipped)
@@ -67,14 +85,22 @@ pub fn run(take known: Secrets, files: [File], skip: [Text] = []) -> Scan {
   // Context goes first, since it says exactly where a value ends. A random word that's mostly a
   // known value, such as -pVALUE, is then a copy of that and not a new one.
   for at, file in files {
+    invariant scan.adds_only_outside(files, skip)
+
     if is_skipped[at] { continue }
     for found in findings[at] {
+      invariant scan.adds_only_outside(files, skip)
+
+      prove is_picked_outside(found.span.text(file.content), files, skip)
       if found.reason is not :randomness { scan.learn(file, found) }
     }
   }
 
   for (at, found) in new_random_words(scan.secrets, files, findings) {
+    invariant scan.adds_only_outside(files, skip)
+
     if is_skipped[at] { continue }
+    prove is_picked_outside(found.span.text(files[at].content), files, skip)
     word = found.span.text(files[at].content)
     if not is_mostly(secret_bytes(scan.secrets, word)) { scan.learn(files[at], found) }
   }
@@ -99,6 +125,8 @@ fn new_random_words(
   files: [File],
   findings: [List<Finding>],
 ) -> List<(Int, Finding)> {
+  claim every (at, found) in result { findings.get(at) is some(of_file) and of_file.has(found) }
+
   var words = List<(Int, Finding)>()
   for at, file in files {
     in_file = findings[at].filter(found => found.reason is :randomness)
@@ -124,6 +152,10 @@ fn Scan.learn(edit self, file: File, found: Finding) {
   claim (old @secrets).all().is_prefix_of(@secrets.all())
   claim if succeeds {
     @secrets.count() - @new_reasons.size == (old @secrets).count() - old @new_reasons.size
+  }
+
+  claim every i, value in @secrets.all() {
+    if i >= (old @secrets).count() { value.bytes == found.span.text(file.content) }
   }
 
   count = @secrets.count()
