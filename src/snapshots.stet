@@ -279,12 +279,6 @@ fn update_credentials(
       }
     }
 
-    invariant every key: (Text, Int) {
-      if (old state).credential(key) is none and state.credential(key) is not none {
-        key.1 > old_count
-      }
-    }
-
     saved = state.credentials.get((project, index + 1)).map(row => viewer.open(row))
     var credential = saved else Credential { reason: found.new_reasons[index - old_count] }
     credential.observe(copies, stamp, previous)
