@@ -44,7 +44,7 @@ The freelancer finds a password, revokes it and removes it. It's then closed, an
 | `GET`, `DELETE /projects/:project` | Shows it with its team, or deletes it (client) |
 | `POST …/team`, `DELETE …/team/:member` | Adds or removes a freelancer (client). A freelancer may leave |
 | `POST`, `GET …/grants`, `DELETE …/grants/:id` | Records (client), lists or withdraws (client) a contractor's access |
-| `POST`, `GET …/snapshots` | Takes **all** of the project's `files`, and optionally the day they were `taken_on`, or lists the snapshots and the `baseline` |
+| `POST`, `GET …/snapshots` | Takes **all** of the project's `files`, and optionally the day they were `taken_on` and folders to `skip`, or lists the snapshots and the `baseline` |
 | `PUT …/baseline` | Names a later `snapshot` as the baseline (client) |
 | `GET …/credentials` | Lists them by exposure. It takes `status`, `presence`, `offset` and `limit` |
 | `GET …/credentials/:id` | Shows who could have seen one, its checklist, any dismissal, and where it is and was |
@@ -83,6 +83,24 @@ The credential is then open until someone dismisses it again, or it closes. Its 
 
 A dismissal changes nothing else. The value is still masked and looked for, and it's `closed` once it's
 revoked and absent.
+
+## Skipping folders
+
+A snapshot may name up to 50 folders of other people's code. Their files add no credential to the list.
+
+    call $fay $project/snapshots --json '{"skip":["vendor","web/node_modules"],"files":[
+      {"path":"vendor/lib/.env","content":"API_TOKEN=sample9"}]}'
+
+- A folder is written like a grant's: from the top of the project, in its exact case, and with no `/` at
+  either end. It covers all that's below it. A badly written one, `.` or more than 50 get 400.
+- `skip` is for that snapshot alone, so send it each time.
+- A snapshot's `skipped` is how many of its `files` were in those folders. They still count toward its 4 MiB.
+
+Skipped files are still searched for the project's known values, and those copies count like any others.
+So skipping a folder never closes a credential, and a false alarm that's already listed has to be dismissed.
+
+If you stop skipping a folder, a value that's then found there counts from the snapshot before. Move the
+baseline forward to list the contractors who had left by then.
 
 ## Picking out secrets
 
@@ -137,7 +155,8 @@ snapshots from before it was recognized, and a contractor who could have seen it
 - A grant that begins in the future counts already.
 - Only a project's own recognized values are masked, and a file's name isn't searched for new ones. So a
   reply may show another project's secret, a key that's only in a file's name, or an unrecognized
-  password that's written like a setting's name.
+  password that's written like a setting's name. One that's marked only in a skipped file is unrecognized,
+  though an excerpt masks it where it's marked.
 - Joining or logging in may repeat the account's own name, unmasked.
 - Values and excerpts that are already saved aren't repaired. If an earlier version misread a value,
   the next snapshot adds the right one as a new credential, so read the two together.
@@ -165,7 +184,10 @@ Proved of the code that decides:
 - A scan finds each file that has a copy of a known value, by the rule above, and no file that lacks
   the value's bytes. Line numbers, and leaving out a short value inside a word, are only tested.
 - The snapshot route gives each credential the files that hold its own value, so it leaves none closed
-  while one of those has a copy. That the values are all stored and read back in order is only tested.
+  while one of those has a copy, even in a skipped folder. That the values are all stored and read back in
+  order is only tested.
+- It adds a credential only for a value that's picked out in a file outside the skipped folders. That the
+  other files' secrets are all added, and the `skipped` count, are only tested.
 - A credential is closed exactly when it's confirmed revoked and is on record in no current file. Any
   other is dismissed exactly when it has a dismissal that hasn't lapsed.
 - A dismissal lapses in the first snapshot whose scan finds a new copy, and a snapshot changes it in no
