@@ -165,8 +165,12 @@ snapshots from before it was recognized, and a contractor who could have seen it
 
 ## What's proved, and what isn't
 
-The proofs trust sign-in and the store. A service that refused every request would pass most of them,
-and that good requests are accepted is only tested.
+The proofs trust sign-in and the store, and they share two gaps:
+- They're about the value that was picked out, which may not be the real secret. If it takes in other text,
+  the real secret's copies are missed and aren't masked. Its credential can then close while a file still
+  holds it, and its hint can show some or all of a short password. REVIEWS.md has cases.
+- Reading a request and showing the answer are only tested. That includes accepting a good request, and acting
+  on the very folders, days, checklist step or snapshot that it names.
 
 Proved for every route, including any that's added later:
 - A project's rows are opened and changed only for someone on its team. Only its client changes its
@@ -174,36 +178,35 @@ Proved for every route, including any that's added later:
 - While a project lasts, so do its snapshots, its grants and the record of which files held each
   credential. A snapshot never changes, and a grant can only be withdrawn.
 - A baseline only moves forward, and never past the last snapshot.
-- No change, such as a dismissal or moving the baseline, clears a contractor who could have seen a credential,
-  unless it withdraws their grant or deletes the project. This starts from an empty store, and rows that are
-  already saved aren't checked.
-- No change records a new copy of a credential and leaves it dismissed. One can only be dismissed, or
-  dismissed again, for the latest snapshot.
+- A contractor who's listed for a credential stays listed, unless their grant is withdrawn or the project
+  is deleted. The proof doesn't cover data that an earlier version saved.
+- No change records a new copy of a credential and leaves it dismissed.
+- A new dismissal is always recorded for the latest snapshot. Refusing one that names an older snapshot is only tested.
 
 Proved of the code that decides:
-- A scan finds each file that has a copy of a known value, by the rule above, and no file that lacks
+- A scan finds each file that has a copy of a known value (see "Which copies count"), and no file that lacks
   the value's bytes. Line numbers, and leaving out a short value inside a word, are only tested.
-- The snapshot route gives each credential the files that hold its own value, so it leaves none closed
-  while one of those has a copy, even in a skipped folder. That the values are all stored and read back in
-  order is only tested.
-- It adds a credential only for a value that's picked out in a file outside the skipped folders. That the
-  other files' secrets are all added, and the `skipped` count, are only tested.
-- A credential is closed exactly when it's confirmed revoked and is on record in no current file. Any
-  other is dismissed exactly when it has a dismissal that hasn't lapsed.
+- A snapshot leaves no credential closed while one of its files has a copy, even in a skipped folder.
+  Keeping the known values from one snapshot to the next is only tested.
+- A snapshot adds a credential only for a value that's picked out in a file outside the skipped folders.
+  That it adds every such value, and the `skipped` count, are only tested.
+- A credential is closed exactly when it's confirmed revoked and is on record in no current file. That a
+  returning value has to be confirmed again is only tested.
+- One that isn't closed is dismissed exactly when it has a dismissal that hasn't lapsed.
 - A dismissal lapses in the first snapshot whose scan finds a new copy, and a snapshot changes it in no
   other way. That the scan gives a file the right number of copies, with the right excerpts, is only tested.
-- A grant that isn't withdrawn lists its contractor if it covers a file on any day when the record says
-  that a copy may have been there, however long ago if it was found by the baseline. It covers just its
-  folder and what's below. Recording those days, and leaving out someone whose days don't overlap them,
-  are only tested.
+- A contractor is listed if their grant isn't withdrawn, and covers a file on a day when a copy may have been
+  there. For a copy that was found in the baseline snapshot or before, that includes every earlier day.
+  Recording a copy's days, and leaving out someone whose days don't overlap them, are only tested.
+- A grant covers just its folder and what's below.
 - The ranking loses no credential, puts the open ones first and the closed ones last, and then goes by how
   many different contractors and files each has had. Filters, pages and merging a name's spellings are
   only tested.
-- Adding a value that a project already has doesn't make a second entry.
+- Adding a value that a project already knows leaves its list of values unchanged.
 - A hint shows nothing of a value of under 20 characters, and at most the last 4 bytes of a longer one.
 
 Checked by the compiler:
-- Only the store's rules, and the check of the key at startup, open rows for nobody on their team.
+- Only the store's rules, and the check of the key at startup, open a project's rows without a teammate asking.
 - The list of a project's values is given out only to be encrypted, and only the vault decrypts it.
 - The calls that would put sent or stored text in an error's reply aren't used. The library's own errors,
   and replies that are built by hand, are only tested.
@@ -222,6 +225,5 @@ Only tested:
   a lapsed dismissal as dismissed.
 - Encryption on disk, refusing a wrong key, crashes and races.
 - That reads still answer on the costliest projects that the limits allow.
-- Picking out secrets. That's a heuristic, which misses some and reports some harmless values. The proofs
-  start from the value that it picks, so if it takes in a character too many, the real one's copies are missed.
+- Picking out secrets. That's a heuristic, which misses some and reports some harmless values.
 - That an excerpt leaves out a password that wasn't picked out.
