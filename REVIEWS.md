@@ -83,3 +83,79 @@ Each of these was tried. Most are gaps that README.md or NOTES.md names, and non
 - **A teammate can recover a deleted password.** One snapshot of 100,000 guesses gave a six-digit one by its line number.
 - **A data file that's cut short starts with its older half.** It served 121 of 182 snapshots, and only the log
   said that an incomplete line was removed. That's the store's way of starting, but README.md says nothing of backups.
+
+## 2027-01-08, a second review, of 56ab408
+
+The code is the same as above, so this looked elsewhere. Tried on the built server: pairs of different secrets
+that might be merged; 19 kinds of private key, and one key written 8 ways; 12 million short files of random
+syntax, with no panic; lock files, embedded images and 2 MB lines, each under 2 s; 1,000 grants with 20,000
+copies, and 5,000 snapshots, each with a restart; paging, odd dates and contractors' names; deleted accounts and
+a reused name; data saved by three earlier commits; and a search of the data and the log for a password.
+
+### Bugs, worst first
+
+Both use these steps, each time in a new project:
+
+1. Send a snapshot with the first secret's file in `web/`, and confirm `revoke` for credential 1.
+2. Send that file again, with the second secret's file in `ops/`.
+3. Send a snapshot with neither.
+
+With `PW=tulip7` and `PW=zebra9` in `.env`, the answer is right: step 2 has `new` 1, and after step 3 the second
+credential is still `open`.
+
+**1. Two different passwords become one credential, so one that was never revoked is closed.**
+In the first review's bug 1, text after a password is taken for part of it. Here, some or all of the password is left out.
+
+| File | First | Second |
+|-|-|-|
+| `init.sql` | `UPDATE user SET password=PASSWORD('tulip7');` | the same with `zebra9` |
+| `.env` | `AUTH_TOKEN=Bearer tulip7` | the same with `zebra9` |
+| `app.properties` | `db.password=Blue Horse 42` | the same with `Blue Tiger 77` |
+| `app.json` | `{"Db":"Server=db; Password=Smith&Sons1;"}` | the same with `Smith&Co2024` |
+| `app.service` | `Environment=DB_PASSWORD=Shop,2023` | the same with `Shop,2024` |
+
+- Right: the same answer as above. SPEC.md groups identical values, and closes a credential only when it's
+  confirmed revoked. The `app.json` pair gets that answer if there's no space before `Password`.
+- Seen: step 2 has `new` 0, and shows the second password as a `leftover` that's already `revoked`. After step 3
+  the only credential is `closed`, and nothing is open.
+- A dismissed sample hides a real value. Dismiss `AUTH_TOKEN=Bearer changeme`, and change it to
+  `AUTH_TOKEN=Bearer tulip7`. The snapshot has `new` 0 and `lapsed` 0, and the only credential stays `dismissed`.
+- A proper replacement doesn't close. After step 1, put the second password in place of the first. Credential 1
+  stays `open` and `leftover`, though no file has its password.
+- The password isn't masked. With `init.sql`, a dismissal's reason of `It is tulip7` comes back whole.
+
+**2. Two different private keys become one credential, with the same result.** Make each `key.pem` by a run of
+
+    openssl ecparam -name prime256v1 -genkey -noout -param_enc explicit
+
+- Right: two credentials, as without `-param_enc explicit`. NOTES.md says that a key is known by its middle
+  line, but these keys are unrelated, and revoking one does nothing to the other.
+- Seen: one credential, with the hint `***D54W` whichever key is sent. Step 2 has `new` 0, and after step 3 it's
+  `closed`. A new key in place of a dismissed one stays `dismissed`, and in place of a revoked one is a `leftover`.
+- Such keys are merged on secp384r1, secp521r1 and secp256k1 too, and in PKCS #8. So are two from
+  `openssl gendsa` with one file of parameters. The commoner kinds were kept apart: RSA, Ed25519 and named curves.
+
+### For the owner to decide
+
+Each of these was tried, and none is counted as a bug.
+
+- **A password that's escaped where it's found has its plain copies missed.** With
+  `<password>Smith&amp;Sons1</password>` in `web`, and `./login app 'Smith&Sons1'` in `ops`, a reader of `ops` isn't
+  listed. The credential closes while the script has it, and `Smith&Sons1` isn't masked in a reason. So it goes for
+  JSON's `\/`, a properties file's `\:`, PHP's `\$` and Compose's `$$`. "Which copies count" names only the reverse.
+- **Putting a key's line breaks back closes it.** Send an RSA key with its line breaks removed, confirm `revoke`,
+  and send it with them. It's `closed`, and the same key is a new credential without its former reader.
+- **A file that hasn't changed can have its former readers left out.** Bob could read `ops` in 2024. Snapshot 1 has
+  `./login app tulip7` there, and snapshot 2 adds `PW=tulip7` elsewhere. Both files are listed, but Bob isn't.
+- **A random word that's mostly a dismissed value is never listed.** Dismiss `ID=` and 32 hex digits, and then add
+  `-q7Lr2Xv9Kd4Mn8Bz1Tc6Wy3H` to them. The snapshot has `new` 0 and `lapsed` 0.
+- **One harmless file can get a snapshot refused, and the 422 doesn't say which.** An email with a 300 kB attachment
+  does it, and so does a notebook with ten 80 kB images, or 11 kB of zero bytes in a SQL dump when a password is
+  `00000000`. Short of that, a `go.sum` of 500 lines adds 492 false alarms, and a `composer.lock` one for each package.
+- **False alarms use up a project's room for good.** With 19,999 copies of a dismissed `test` deleted, a snapshot
+  in which a closed password returns gets 422, so it stays `closed`. Withdrawing a grant frees no room either.
+- **Some everyday passwords aren't picked out:** `"Server=db; User Id=sa; Password=tulip7;"` in C#, though it is
+  without the spaces, `pg_connect("host=db password=tulip7")` in PHP, `PASSWORD=N'tulip7'`, and `db.password=my dog Rex 42`.
+- **`?presence=leftover` omits a value that has ever returned,** even once it's revoked again and removed from one of
+  its two files. It stays `returned`. And merely renaming a file makes its value a `leftover`.
+- **A mask can give a weak password away.** With the password `postgres`, a file is shown as `***ql.conf`.
