@@ -1,12 +1,7 @@
 # Notes
 
 ## Open questions
-- Should a skipped folder still be searched for the project's known values? The ticket says that the scan
-  passes over it, but a live password there would then be closed, or stay dismissed, and its readers go
-  unlisted. Rules 2, 4, 6 and 9 forbid that, so it's searched, and only new values are passed over.
-- Should a value that's first recognized in a folder that earlier snapshots skipped count as having been
-  there all along? For now it counts from the snapshot before, like any newly recognized value, so
-  contractors who had left by then are listed only once the client moves the baseline.
+None.
 
 ## Rules that must always hold
 1. No response shows a whole secret, even in the text around it, and even one that's dismissed.
@@ -37,6 +32,9 @@ The owner has settled these:
 - Files aren't kept, so a value isn't looked for in snapshots from before it was recognized.
 - A snapshot may `skip` up to 50 folders, for itself alone. They're written and matched like a grant's, but
   `.` gets 400. `skipped` counts each of their files once, and `files` and the check of paths still cover them.
+- A skipped folder is still searched for known values.
+- A value that's first recognized in a formerly skipped folder counts from the snapshot before, until the
+  client moves the baseline.
 
 The rest:
 - A copy of a known value in a skipped folder counts like any other, toward the limit on copies too. That
