@@ -1,0 +1,63 @@
+// However a secret is written, the register tracks that secret, and nothing more or less.
+import server/scenarios
+import ./scenes { dismiss, let_read, mark, send, set_up_team, with_server }
+
+// Expects a file to give one credential, which is masked, and which a script's copy keeps open.
+fn expect_tracked(path: Str, content: Str, password: Str) {
+  with_server(() => {
+    (cleo, fay, project) = set_up_team()
+    (first, script) = ("{project}/credentials/1", "./login app {password}")
+    _ = let_read(cleo, project, "Bob", "ops", "2024-01-01", "2024-06-30")
+    _ = send(fay, project, [(path, content), ("ops/run.sh", script)])
+    listed = fay.get("{project}/credentials")
+    expect listed.int_at("total") == 1 and listed.text_at("credentials.0.hint") == "***"
+    expect listed.int_at("credentials.0.file_count") == 2
+    expect fay.get(first).text_at("exposed_to.0.contractor") == "Bob"
+
+    _ = dismiss(fay, first, 1, reason: "It is {password}")
+    expect fay.get(first).text_at("dismissal.reason") == "It is ***"
+
+    expect fay.delete("{first}/dismissal").status() == 204
+    _ = mark(fay, first, "revoke")
+    _ = send(fay, project, [("ops/run.sh", script)])
+    shown = fay.get(first)
+    expect shown.text_at("status") == "open" and shown.text_at("presence") == "leftover"
+  })
+}
+
+test "a password in a URL, a connection string or a command stays open" with scenarios {
+  (path, content) = each(
+    ("web/login.sh", `curl -d "password=tulip7&user=app" https://example.com`),
+    (
+      "web/context.xml",
+      `<Resource url="jdbc:mysql://db/shop?user=app&amp;password=tulip7&amp;useSSL=false"/>`,
+    ),
+    ("web/backup.sh", "cd /app;PGPASSWORD=tulip7 pg_dump shop"),
+    ("web/backup.sh", "PGPASSWORD=tulip7;psql -h db"),
+    ("web/backup.sh", "PGPASSWORD=tulip7 pg_dump shop"),
+    ("web/deploy.sh", `helm install --set "db.password=tulip7,db.user=bob"`),
+    ("web/.env", "CONN=Server=db;User=sa;Password=tulip7 # live"),
+    ("web/.env", "MAIL=smtp://app:tulip7@mail.example.com:587?from=shop@example.com"),
+    ("web/db.js", "connect(`Server=db;Password=tulip7`);"),
+    ("web/Db.cs", `var c = "Uid=bob;Pwd={tulip7};";`),
+    ("web/app.properties", "url=jdbc:sqlserver://db:1433;password=tulip7;user=app@srv"),
+    ("web/app.yml", `db: {password: tulip7, user: bob}`),
+  )
+  expect_tracked(path, content, "tulip7")
+}
+
+test "a password with punctuation or spaces stays open" with scenarios {
+  (path, lead, password, tail) = each(
+    (
+      "web/app.properties",
+      "url=jdbc:sqlserver://db:1433;databaseName=shop;user=sa;password=",
+      "Shop@123",
+      "",
+    ),
+    ("web/.env", "DB_PASSWORD=", "Smith&Sons1", ""),
+    ("web/.env", `DB_PASSWORD="`, "tulip7&user=app", `"`),
+    ("web/.env", "DATABASE_URL=postgres://app:", "Shop@123", "@db/shop"),
+    ("web/app.json", `{"Db":"Server=db;Password=`, "Blue Horse 42", `;"}`),
+  )
+  expect_tracked(path, "{lead}{password}{tail}", password)
+}
