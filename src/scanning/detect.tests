@@ -282,3 +282,116 @@ test "a name has to be alone on its line, just above a value that's indented fur
 }
 
 expect found_in("password:\n  dHVsaXA3IQ==") == [("dHVsaXA3IQ==", :context)]
+
+// The shapes in which something other than just the password is picked out, in place of VALUE.
+fn misread(shapes: [Text], password: Str, path: Str) -> List<Text> {
+  contents = shapes.map(shape => shape.replace("VALUE", password))
+  contents.filter(content => found_in(content, path) != [(Text(password), :context)])
+}
+
+// Texts that hold a LIST of settings, and how those are written.
+data Listing { hosts: List<Text>, separator: Text, secret: Text, others: List<Text> }
+
+// The list in each of its hosts, with the secret before, after and between the other settings.
+fn Listing.shapes(self) -> List<Text> {
+  var shapes = List<Text>()
+  for other in @others {
+    for order in ["SECRET|OTHER", "OTHER|SECRET", "OTHER|SECRET|OTHER"] {
+      list = order.replace("|", @separator).replace("SECRET", @secret).replace("OTHER", other)
+      for host in @hosts { shapes.push(host.replace("LIST", list)) }
+    }
+  }
+
+  shapes
+}
+
+const fields: List<Text> = ["user=app", "u=1", "db.user=bob", "oauth2-id=5", "to=a@example.com"]
+const connection_settings: List<Text> = ["Server=db", "User Id=sa", "UID=app@srv"]
+
+const connection_hosts: List<Text> = [
+  "LIST",
+  "CONN=LIST # live",
+  "conn: LIST # it's live; ask first",
+  `{"Db":"LIST;"}`,
+  "connect('LIST')",
+  "connect(`LIST`);",
+  "<conn>LIST</conn>",
+  `<add value="a=&quot;LIST&quot;"/>`,
+  `db: {conn: LIST, pool: 5}`,
+  "run --conn LIST --verbose",
+  "(LIST)",
+]
+
+const listings: List<Listing> = [
+  Listing {
+    hosts: [`curl -d "LIST" example.com`, "post('LIST')", "URL=https://example.com/a?LIST"],
+    separator: "&",
+    secret: "password=VALUE",
+    others: fields,
+  },
+  Listing {
+    hosts: [`<a url="jdbc:mysql://db/shop?LIST"/>`, "<url>http://db?LIST</url>", `<a b="LIST"/>`],
+    separator: "&amp;",
+    secret: "password=VALUE",
+    others: fields,
+  },
+  Listing {
+    hosts: [`helm --set "LIST"`, "helm --set LIST shop"],
+    separator: ",",
+    secret: "db.password=VALUE",
+    others: fields,
+  },
+  Listing {
+    hosts: ["url=jdbc:sqlserver://db:1433;LIST", `"jdbc:sqlserver://db:$PORT;LIST"`],
+    separator: ";",
+    secret: "password=VALUE",
+    others: fields,
+  },
+  Listing {
+    hosts: connection_hosts,
+    separator: ";",
+    secret: "Password=VALUE",
+    others: connection_settings,
+  },
+  Listing {
+    hosts: connection_hosts,
+    separator: ";",
+    secret: `Pwd={VALUE}`,
+    others: connection_settings,
+  },
+]
+
+test "a password takes in none of the settings around it, wherever it stands among them" (
+  picks: [u8; 4],
+) {
+  password = "{drawn_password(picks)}{each("", "@123")}"
+  expect listings.flat_map(listing => misread(listing.shapes(), password, "settings")) == []
+}
+
+test "a variable's value takes in none of the commands around it" (picks: [u8; 4]) {
+  var shapes = List<Text>()
+  for lead in ["", "cd /app;", "cd /app; ", "HOST=db;", "HOST=db; ", "cd /app&&"] {
+    for name in ["PGPASSWORD", "PASSWORD", "db_password"] {
+      for tail in [
+        " pg_dump -h db", ";psql -h db", "; psql", "&&psql", " ./run", " USER=app ./run",
+      ] {
+        command = "{lead}{name}=VALUE{tail}"
+        shapes.append([copy command, "({command})", "sh -c \"{command}\""])
+      }
+    }
+  }
+
+  expect misread(shapes, drawn_password(picks), each("backup.sh", "Makefile")) == []
+}
+
+test "a URL's password takes in nothing after its host" (picks: [u8; 4]) {
+  password = "{drawn_password(picks)}{each("", "@123", "?x", ";x", "#x", ":x", "&id=x")}"
+  var shapes = List<Text>()
+  for host in ["mail", "mail.example.com:587", "[::1]:25"] {
+    for tail in ["", "/a@b", "?to=a@b", "?a=1&to=a@b", ";user=a@b", ",from=a@b"] {
+      shapes.push("MAIL=smtp://app:VALUE@{host}{tail}")
+    }
+  }
+
+  expect misread(shapes, password, ".env") == []
+}
