@@ -417,3 +417,31 @@ test "skipping a file that was scanned before leaves its excerpts as they were" 
     expect vendor_excerpt(line, known, ["vendor"]) == vendor_excerpt(line, known, [])
   }
 }
+
+// Lines with two passwords, FIRST and LAST. In the later ones, nothing settles where each ends.
+const crowded_lines: List<Text> = [
+  `curl -d "client_secret=FIRST&password=LAST"`,
+  `curl -d "client_secret=&old_password=FIRST&pw=LAST"`,
+  "client_secret=FIRST&oauth2_password=LAST",
+  "url=jdbc:sqlserver://db:1433;token=[REDACTED]",
+  "cd /app;TOKEN=FIRST ./login LAST",
+  `CREDENTIALS="token=FIRST;password=LAST"`,
+  "password: FIRST, token: LAST",
+  "# password: FIRST, changed in May to LAST",
+  "# password: was FIRST and is now LAST",
+  `pw = isLive ? "FIRST" : "LAST"`,
+  "pw=isLive?'FIRST':'LAST'",
+  "password: [FIRST, LAST]",
+]
+
+test "no hint shows anything of two short passwords, however they're read" (picks: [u8; 2]) {
+  first = "tulip7".pad_end(6 + Int(picks[0]) % 12, 'x')
+  last = each("4821", "rose", "r0s!").pad_end(4 + Int(picks[1]) % 14, 'y')
+  lines = crowded_lines.map(line => line.replace("FIRST", first).replace("LAST", last))
+  wrong = lines.filter(line => {
+    found = scan_of([line]).secrets
+    any i in 0..found.count() { found.hint(i) != found.redact("***") }
+  })
+
+  expect wrong == []
+}
