@@ -1,12 +1,9 @@
 // Finds the values in a line that are secrets because of what stands around them.
 import ../secrets { min_size }
+import ./bare
 import ./names
+import ./place { Format, Place }
 import ./syntax { Span, name_bytes }
-
-const code_extensions: List<Text> = [
-  ".c", ".cpp", ".cs", ".go", ".java", ".js", ".jsx", ".kt", ".mjs", ".php", ".pl", ".py", ".rb",
-  ".rs", ".ts", ".tsx",
-]
 
 const keywords: List<Text> = [
   "true", "false", "null", "none", "undefined", "required", "optional", "redacted",
@@ -22,16 +19,15 @@ const authority_ends = ascii_set(" \t\r/\"'`<>")
 // again.
 const max_reread = 1_000
 
-pub fn is_source_code(path: Str) -> Bool { code_extensions.any(ending => path.ends_with(ending)) }
-
-pub fn secrets_in(line: [u8], is_code: Bool) -> List<Span> {
+pub fn secrets_in(line: [u8], format: Format) -> List<Span> {
   hints = Hints.of(line)
-  var found = List<Span>(), at = 0
+  var found = List<Span>(), at = 0, here = Place { format }
   while at < line.size {
     word = Span { start: at, end: line.skip(at, name_bytes) }
     at = max(word.end, at + 1)
     if word.start == word.end { continue }
-    value = secret_after(line, word, hints, is_code) else continue
+    here.move_to(line, word.start)
+    value = secret_after(line, word, hints, here) else continue
     if is_placeholder(line, value) {
       at = max(at, value.end - max_reread)
       continue
@@ -64,7 +60,7 @@ fn Hints.of(line: [u8]) -> Hints {
   }
 }
 
-fn secret_after(line: [u8], word: Span, hints: Hints, is_code: Bool) -> Span? {
+fn secret_after(line: [u8], word: Span, hints: Hints, here: Place) -> Span? {
   (text, before, next) = (word.text(line), line[..word.start], syntax.skip_spaces(line, word.end))
   if line[word.end..].starts_with("://") { return url_password(line, word.end + 3) }
   if hints.has_mysql and text.starts_with("-p") { return syntax.argument(line, word.start + 2) }
@@ -85,16 +81,25 @@ fn secret_after(line: [u8], word: Span, hints: Hints, is_code: Bool) -> Span? {
     return syntax.quoted(line, next)
   }
 
-  if names.is_secret_name(text) { syntax.value_of(line, word, is_code) } else { none }
+  if names.is_secret_name(text) { syntax.value_of(line, word, here) } else { none }
 }
 
-// The password in scheme://user:password@host.
+// The password in scheme://user:password@host. It may have an @, and so may a field after the host.
 fn url_password(line: [u8], start: Int) -> Span? {
-  authority = syntax.up_to(line, start, authority_ends).text(line)
-  after_colon(line, syntax.trimmed(line, Span {
-    start,
-    end: start + (try authority.find_last('@')),
-  }))
+  var login_end: Int? = none, may_be_host = true, needs_port = false
+  for at in start..syntax.up_to(line, start, authority_ends).end {
+    if (may_be_host or login_end is not none) and bare.begins_field(line[at..]) { break }
+    match line[at] {
+      '@' => login_end = at
+      ':' => {
+        may_be_host = true
+        needs_port = line.get(at + 1) is not some('$' | '%' | '{')
+      }
+      else => if needs_port and line[at].is_letter() { may_be_host = false }
+    }
+  }
+
+  after_colon(line, syntax.trimmed(line, Span { start, end: try login_end }))
 }
 
 fn after_colon(line: [u8], login: Span) -> Span? {

@@ -1,5 +1,5 @@
 fn values_in(line: Str, is_code: Bool = false) -> List<Text> {
-  secrets_in(line, is_code).map(span => span.text(line).utf8_lossy())
+  secrets_in(line, if is_code { :code } else { :other }).map(span => span.text(line).utf8_lossy())
 }
 
 test "a weak password is found by where it stands" {
@@ -49,14 +49,14 @@ test "references and blanks aren't secrets" {
 
 expect values_in("url: https://example.com:8443/a@b").is_empty()
 
-test "any line gives spans that are inside it, in order" (pieces: List<u8>, is_code: Bool) {
+test "any line gives spans that are inside it, in order" (pieces: List<u8>, format: Format) {
   parts = [
     "token", "--pw", "=", ":", " ", "'", "\"", "\\", "://", "@", "mysql", "-p", "<", ">", "(", ",",
     "é", "#",
   ]
   line = pieces.map(piece => parts[Int(piece) % parts.size]).join("")
   var last_end = 0
-  for span in secrets_in(line, is_code) {
+  for span in secrets_in(line, format) {
     expect last_end <= span.start < span.end <= line.size
     last_end = span.end
   }

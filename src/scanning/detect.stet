@@ -1,6 +1,7 @@
 // Picks out the likely secrets in one file.
 import ./context
 import ./next_line
+import ./place { Format }
 import ./randomness
 import ./syntax { Span, trimmed }
 
@@ -9,7 +10,7 @@ pub type Reason = context | randomness | private_key
 pub data Finding { span: Span, reason: Reason }
 
 pub fn findings_in(path: Str, content: [u8]) -> List<Finding> {
-  is_code = context.is_source_code(path)
+  format = Format.of(path, content)
   var findings = List<Finding>(), is_in_block = List.filled(content.size, false)
   for block in pem_blocks(content) {
     for at in block.body.start..block.body.end { is_in_block[at] = true }
@@ -21,8 +22,8 @@ pub fn findings_in(path: Str, content: [u8]) -> List<Finding> {
   var previous = Span { start: 0, end: 0 }
   syntax.each_line(content, place => {
     line = place.text(content)
-    var named = context.secrets_in(line, is_code)
-    if next_line.value_in(line, previous.text(content), is_code) is some(span)
+    var named = context.secrets_in(line, format)
+    if next_line.value_in(line, previous.text(content), format is :code) is some(span)
         and not context.is_placeholder(line, span) {
       named.push(span)
     }

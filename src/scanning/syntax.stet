@@ -1,10 +1,9 @@
 // Finds the value that a line gives to a name. An old project's files come in any format, and are
 // often broken, so this knows the common ways to write a setting and parses no format in full.
-//
-// If it's unclear where a value ends, end it early. A value's beginning is found wherever the whole
-// is, but a value with something added is found nowhere else.
 import unicode
 import ../secrets { min_size }
+import ./bare
+import ./place { Place }
 
 // A range of bytes in a line or a file.
 pub data Span { start: Int, end: Int }
@@ -18,20 +17,15 @@ pub fn Span.shifted(self, offset: Int) -> Span {
 pub const name_bytes =
   ascii_set_where(c => c is 'a'..='z' | 'A'..='Z' | '0'..='9' | '_' | '.' | '-')
 
-const spaced_name_bytes = ascii_set_where(c => c is 'a'..='z' | 'A'..='Z' | '_' | ' ')
 pub const blanks = ascii_set(" \t\r")
 pub const quotes = ascii_set("\"'`")
 const operators = ascii_set("=:>?")
 pub const cdata_start = "<![CDATA["
 const cdata_end = "]]>"
+const xml_quote = "&quot;"
 
-// What ends a bare value in the middle of a command or a query, in "NAME=value", and in a=b;c=d.
+// What ends a bare value in the middle of a command or a query.
 const delimiters = ascii_set(" \t\r;&|,\"'`<>)]\}")
-const string_delimiters = ascii_set(" \t\r;\"'")
-const connection_delimiters = ascii_set("\r;\"'<")
-
-// What ends the value in --name=value, if that begins its line.
-const option_delimiters = ascii_set(" \t\r|>")
 
 // What may come before a setting that has a line to itself, even one that's commented out.
 const margin = ascii_set(" \t#;/-")
@@ -68,15 +62,16 @@ pub fn trimmed(line: [u8], value: Span) -> Span {
 }
 
 // A value with no quotes of its own. It may be in a string or a continued command, so it also ends
-// at a backslash that escapes a line break or a quote. It may be in CDATA too.
-fn unquoted(line: [u8], start: Int, stops: AsciiSet) -> Span {
+// at a backslash that escapes a line break or a quote. It may be in XML too.
+pub fn unquoted(line: [u8], start: Int, stops: AsciiSet, ends_at: fn(Int) -> Bool) -> Span {
   var end = start
   for at in start..line.size {
     is_escape = line[at] == '\\' and line.get(at + 1) is none | some('\r' | 'n' | 'r' | '"')
 
     // Where a space ends the value, so does any other kind, if that leaves enough to be a secret.
     is_gap = stops.has(' ') and at - start >= min_size and skip_spaces(line, at) > at
-    if is_escape or is_gap or stops.has(line[at]) or line[at..].starts_with(cdata_end) { break }
+    is_markup = line[at..].starts_with(cdata_end) or line[at..].starts_with(xml_quote)
+    if is_escape or is_gap or is_markup or stops.has(line[at]) or ends_at(at) { break }
     end = at + 1
   }
 
@@ -97,7 +92,7 @@ pub fn quoted(line: [u8], at: Int) -> Span? {
 
 // A value among others, with or without quotes.
 pub fn argument(line: [u8], at: Int) -> Span? {
-  if is_quote_at(line, at) { quoted(line, at) } else { unquoted(line, at, delimiters) }
+  if is_quote_at(line, at) { quoted(line, at) } else { unquoted(line, at, delimiters, _ => false) }
 }
 
 // A value that takes the rest of its line, apart from a comment or a final mark.
@@ -118,7 +113,7 @@ pub fn rest_of_line(line: [u8], at: Int) -> Span? {
 pub fn begins_comment(rest: [u8]) -> Bool { rest is ['#' | ';', ..] | ['/', '/', ..] }
 
 // In source code, a value without quotes is an expression, so it isn't returned.
-pub fn value_of(line: [u8], name: Span, is_code: Bool) -> Span? {
+pub fn value_of(line: [u8], name: Span, here: Place) -> Span? {
   is_quoted_name = is_quote_at(line, name.start - 1) and is_quote_at(line, name.end)
   name_end = if is_quoted_name { line.skip(name.end + 1, "]") } else { name.end }
   operator_start = skip_spaces(line, name_end)
@@ -144,14 +139,15 @@ pub fn value_of(line: [u8], name: Span, is_code: Bool) -> Span? {
   if operator.is_empty() {
     if is_quoted_name { return value_beside(line, name, at) }
     has_blank = line.skip(name.end, blanks) > name.end
-    return if has_blank { value_after_space(line, name, at, is_code) } else { none }
+    return if has_blank { value_after_space(line, name, at, here.is_code()) } else { none }
   }
 
-  if is_code and string_in_code(line, at) is some(value) { return value }
+  if here.is_code() and string_in_code(line, at) is some(value) { return value }
   if line.get(at) == '`' { return none }  // A shell runs this.
   if is_quote_at(line, at) { return quoted(line, at) }
+  if line[at..].starts_with(xml_quote) { return unquoted(line, at + xml_quote.size, "\"", _ => false) }
   if ["=", ":", ":=", "?="].any(known => operator == known) {
-    bare_value(line, name, at, is_code)
+    bare.value(line, name, at, here)
   } else {
     none
   }
@@ -181,42 +177,6 @@ fn string_in_code(line: [u8], at: Int) -> Span? {
   word_end = line.skip(at, name_bytes)
   next = line.skip(word_end, blanks)
   quoted(line, if line.get(next) == '=' { line.skip(next + 1, blanks) } else { word_end })
-}
-
-// Where a value without quotes ends depends on what it stands in.
-fn bare_value(line: [u8], name: Span, at: Int, is_code: Bool) -> Span? {
-  is_tight = at == name.end + 1
-  if is_tight {
-    match line.get(name.start - 1) {
-      // A ; that begins the line is a comment's mark.
-      some(';') if name.start > 1 => return unquoted(line, at, connection_delimiters)
-      some('"' | '\'') => return unquoted(line, at, string_delimiters)
-      some('&' | '?') => return argument(line, at)
-      else => {}
-    }
-  }
-
-  if is_code or (not is_tight and line.get(at) is some('#' | ';')) { return none }
-  if not begins_line(line, name) { return argument(line, at) }
-
-  // In a shell, a command may follow NAME=value.
-  stops = if name.text(line).starts_with("--") { option_delimiters } else { blanks }
-  end = if is_tight { up_to(line, at, stops).end } else { line.size }
-  rest_of_line(line[..next_statement(line, at, end)], at)
-}
-
-// Where another setting or command begins in the value from `start` to `end`, or else `end`. A
-// password may have the same marks, so this leaves enough of one to be a secret.
-fn next_statement(line: [u8], start: Int, end: Int) -> Int {
-  for at in start + min_size..end {
-    if line[at] is not ';' | ',' | '&' { continue }
-    rest = line[at + 1..]
-    name_end = rest.skip(0, spaced_name_bytes)
-    is_setting = rest[..name_end].trim().size >= 3 and rest.get(name_end) == '='
-    if is_setting or rest.starts_with("export ") or line[at..].starts_with("&&") { return at }
-  }
-
-  end
 }
 
 // An operator such as => has a space or a quote after it. Otherwise its tail begins the value.

@@ -2,7 +2,9 @@
 fn value_in(line: Str, is_code: Bool = false) -> Text? {
   name = if line.contains("--pw") { "--pw" } else { "pw" }
   start = line.find_bytes(name) else panic("the line has no such name")
-  span = try value_of(line, Span { start, end: start + name.size }, is_code)
+  var here = Place { format: if is_code { :code } else { :other } }
+  here.move_to(line, start)
+  span = try value_of(line, Span { start, end: start + name.size }, here)
   span.text(line).utf8_lossy()
 }
 
