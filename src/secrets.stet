@@ -88,10 +88,26 @@ pub fn Secrets.redact(self, text: Str) -> Redacted {
 const hint_size = 4
 const min_size_for_hint = 20
 
+const quotes = ascii_set("\"'`")
+const separators = ascii_set(";,&?")
+
+// A long value may end in a short password, if it was run together with other text. The signs of
+// that are a quote, another setting, or several words that don't make a plain passphrase.
+fn may_be_run_together(value: Str) -> Bool {
+  value.find_in(quotes) is not none
+    or (value.find_in(separators) is some(at) and value.bytes[at..].has('='))
+    or (value.words().count() > 1 and not value.words().all(word => is_plain(word)))
+}
+
+// Letters alone, or a number that's too short to be a secret.
+fn is_plain(word: [u8]) -> Bool {
+  word.all(byte => byte.is_letter()) or (word.size < min_size and word.all(byte => byte.is_digit()))
+}
+
 // The end of a long value, as providers show it in their lists of keys. A short one shows nothing.
 pub fn Secrets.hint(self, index: Int) -> Redacted {
   claim every value in @values { not result.text.contains(value) }
-  claim if @values[index].char_count() < 20 {
+  claim if @values[index].char_count() < 20 or may_be_run_together(@values[index]) {
     result.text == "***"
   } else {
     result == @redact("***{@values[index].last_bytes(4)}")
@@ -99,7 +115,7 @@ pub fn Secrets.hint(self, index: Int) -> Redacted {
 
   whole = @values[index]
   @redact(
-    if whole.char_count() < min_size_for_hint {
+    if whole.char_count() < min_size_for_hint or may_be_run_together(whole) {
       mask
     } else {
       "{mask}{whole.last_bytes(hint_size)}"

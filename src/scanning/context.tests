@@ -20,6 +20,8 @@ test "a weak password is found by where it stands" {
 }
 
 expect values_in(`{"password":"tulip7","user":"app","token":"daisy8"}`) == ["tulip7", "daisy8"]
+expect values_in("password: tulip7, token: daisy8") == ["tulip7", "daisy8"]
+expect values_in("TOKEN=tulip7&PW2=daisy8") == ["tulip7", "daisy8"]
 expect values_in("password = os.getenv('DB_PASSWORD', 'tulip7')", is_code: true) == ["tulip7"]
 expect values_in(`- "POSTGRES_PASSWORD=pg&pw,1"`) == ["pg&pw,1"]
 expect values_in("User Id=sa;Password=two words;") == ["two words"]
