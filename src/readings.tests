@@ -78,3 +78,45 @@ test "a hint shows nothing of a short password that stands beside another" with 
     }
   })
 }
+
+// Expects the second file's secret to stay open, though the first one's was revoked.
+fn expect_kept_apart(name: Str, first: Str, second: Str) {
+  with_server(() => {
+    (_, fay, project) = set_up_team()
+    (in_web, in_ops) = ("web/{name}", "ops/{name}")
+    _ = send(fay, project, [(in_web, first)])
+    _ = mark(fay, "{project}/credentials/1", "revoke")
+    expect send(fay, project, [(in_web, first), (in_ops, second)]).int_at("credentials.new") == 1
+
+    _ = send(fay, project, [])
+    expect fay.get("{project}/credentials/1").text_at("status") == "closed"
+    other = fay.get("{project}/credentials/2")
+    expect other.text_at("status") == "open" and other.json_at("revoked") == "false"
+  })
+}
+
+test "revoking a password doesn't close another that's written alike" with scenarios {
+  (name, shape, first, second) = each(
+    ("app.properties", "db.password=VALUE", "Blue Horse 42", "Blue Tiger 77"),
+    ("init.sql", "UPDATE user SET password=PASSWORD('VALUE');", "tulip7", "zebra9"),
+    (".env", "AUTH_TOKEN=Bearer VALUE", "tulip7", "zebra9"),
+    ("app.json", `{"Db":"Server=db; Password=VALUE;"}`, "Smith&Sons1", "Smith&Co2024"),
+    ("app.service", "Environment=DB_PASSWORD=VALUE", "Shop,2023", "Shop,2024"),
+    ("Db.cs", `var c = "Server=db; User Id=sa; Password=VALUE;";`, "tulip7", "zebra9"),
+  )
+  if each(true, false) {
+    expect_kept_apart(name, shape.replace("VALUE", first), shape.replace("VALUE", second))
+  } else {
+    expect_tracked("web/{name}", shape.replace("VALUE", first), first)
+  }
+}
+
+test "a dismissed sample doesn't hide the token that replaces it" with scenarios {
+  with_server(() => {
+    (_, fay, project) = set_up_team()
+    _ = send(fay, project, [(".env", "AUTH_TOKEN=Bearer changeme")])
+    expect dismiss(fay, "{project}/credentials/1", 1).text_at("status") == "dismissed"
+    expect send(fay, project, [(".env", "AUTH_TOKEN=Bearer tulip7")]).int_at("credentials.new") == 1
+    expect fay.get("{project}/credentials/2").text_at("status") == "open"
+  })
+}
