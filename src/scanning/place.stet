@@ -1,6 +1,7 @@
 // What a name stands in, which helps to tell where its value ends.
 
-pub type Format = code | shell | other
+// A file of properties has a setting on each line, and no commands.
+pub type Format = code | shell | properties | other
 
 const code_extensions: List<Text> = [
   ".c", ".cpp", ".cs", ".go", ".java", ".js", ".jsx", ".kt", ".mjs", ".php", ".pl", ".py", ".rb",
@@ -8,12 +9,16 @@ const code_extensions: List<Text> = [
 ]
 
 const shell_extensions: List<Text> = [".sh", ".bash", ".ksh", ".zsh"]
+const properties_extensions: List<Text> = [".properties", ".ini", ".cnf"]
 
 pub fn Format.of(path: Str, content: [u8]) -> Format {
   if code_extensions.any(ending => path.ends_with(ending)) { return :code }
   names_shell = content.starts_with("#!") and content.cut('\n').0.contains("sh")
   if names_shell or shell_extensions.any(ending => path.ends_with(ending)) { return :shell }
-  :other
+
+  // Another extension may follow, as in app.properties.old.
+  name = "{path[(path.find_last('/') else -1) + 1..].lower_ascii()}."
+  if properties_extensions.any(ending => name.contains("{ending}.")) { :properties } else { :other }
 }
 
 // A place in a line of a file, with the string and the number of brackets that are open there.

@@ -24,8 +24,8 @@ pub const cdata_start = "<![CDATA["
 const cdata_end = "]]>"
 const xml_quote = "&quot;"
 
-// What ends a bare value in the middle of a command or a query.
-const delimiters = ascii_set(" \t\r;&|,\"'`<>)]\}")
+// What always ends a bare value in the middle of a command or a query.
+pub const delimiters = ascii_set(" \t\r;|\"'`<>)]\}")
 
 // What may come before a setting that has a line to itself, even one that's commented out.
 const margin = ascii_set(" \t#;/-")
@@ -92,7 +92,8 @@ pub fn quoted(line: [u8], at: Int) -> Span? {
 
 // A value among others, with or without quotes.
 pub fn argument(line: [u8], at: Int) -> Span? {
-  if is_quote_at(line, at) { quoted(line, at) } else { unquoted(line, at, delimiters, _ => false) }
+  if is_quote_at(line, at) { return quoted(line, at) }
+  unquoted(line, at, delimiters, end => bare.ends_argument(line[end..]))
 }
 
 // A value that takes the rest of its line, apart from a comment or a final mark.
@@ -139,7 +140,7 @@ pub fn value_of(line: [u8], name: Span, here: Place) -> Span? {
   if operator.is_empty() {
     if is_quoted_name { return value_beside(line, name, at) }
     has_blank = line.skip(name.end, blanks) > name.end
-    return if has_blank { value_after_space(line, name, at, here.is_code()) } else { none }
+    return if has_blank { value_after_space(line, name, at, here) } else { none }
   }
 
   if here.is_code() and string_in_code(line, at) is some(value) { return value }
@@ -202,11 +203,12 @@ fn value_beside(line: [u8], name: Span, at: Int) -> Span? {
 }
 
 // `--password …`, `PASSWORD '…'`, `requirepass …` or a line of .netrc, but not a sentence.
-fn value_after_space(line: [u8], name: Span, at: Int, is_code: Bool) -> Span? {
+fn value_after_space(line: [u8], name: Span, at: Int, here: Place) -> Span? {
   if is_quote_at(line, at) { return quoted(line, at) }
-  if is_code or line.get(at) == '-' { return none }
+  if here.is_code() or line.get(at) == '-' { return none }
   if name.text(line).starts_with("--") { return argument(line, at) }
   if name.text(line).ends_with("_pass") { return none }  // nginx's proxy_pass and its like
+  if here.format is :properties and name.start == 0 { return rest_of_line(line, at) }
   word = up_to(line, at, blanks)
   is_directive = begins_line(line, name)
     and line[line.skip(0, blanks)].is_letter()
