@@ -77,8 +77,8 @@ fn on_own_line(line: [u8], name: Span, at: Int, here: Place) -> Span? {
 fn among_others(line: [u8], name: Span, at: Int, here: Place) -> Span? {
   lead = line[..name.start]
   if lists_variables(lead) and not here.is_in_string() {
-    word = syntax.unquoted(line, at, blanks, end => begins_field(line[end..]))
-    return syntax.rest_of_line(line[..word.end], at)
+    variable = syntax.unquoted(line, at, blanks, end => begins_field(line[end..]))
+    return syntax.rest_of_line(line[..variable.end], at)
   }
 
   // In a list of a=b, any comma ends an item. In YAML's {a: b}, one that does has a space after it.
@@ -87,6 +87,12 @@ fn among_others(line: [u8], name: Span, at: Int, here: Place) -> Span? {
   found = syntax.unquoted(line, at, syntax.delimiters, end => {
     ends_argument(line[end..]) or (is_item and not is_yaml and line[end] == ',')
   })
+
+  // A call takes in its argument, or every call of that function would be one value.
+  is_call = found.text(line).ends_with("(") and line.get(found.end) != here.quote
+  if is_call and syntax.quoted(line, found.end) is some(argument) {
+    return Span { ..found, end: argument.end + 1 }
+  }
 
   if is_yaml { with_more_words(line, found, here) } else { found }
 }
@@ -99,17 +105,21 @@ fn lists_variables(lead: [u8]) -> Bool {
 
 // The value in "NAME=value", or in a command that follows a ;.
 fn in_string(line: [u8], name: Span, at: Int, here: Place) -> Span {
+  found = word(line, name, at, here)
+  may_go_on = here.is_in_string() or here.format is not :shell
+  if may_go_on { with_more_words(line, found, here) } else { found }
+}
+
+// One word, which keeps any mark that nothing else is seen to follow.
+pub fn word(line: [u8], name: Span, at: Int, here: Place) -> Span {
   is_form = has_lowercase(name.text(line))
-  found = syntax.unquoted(line, at, blanks, end => {
+  syntax.unquoted(line, at, blanks, end => {
     is_semicolon(line, end)
       or closes_string(line[end..])
       or begins_other_text(line[end..], here)
       or (is_form and line[end] != '?' and begins_field(line[end..]))
       or line[end..] is ['&', '&', 'a'..='z' | ' ' | '.' | '/', ..] | ['<', '/', ..]
   })
-
-  may_go_on = here.is_in_string() or here.format is not :shell
-  if may_go_on { with_more_words(line, found, here) } else { found }
 }
 
 // Takes in the rest of a value such as `Blue Horse 42`, if none of its words looks like a command.
@@ -209,8 +219,8 @@ fn has_lowercase(text: [u8]) -> Bool { text.any(byte => byte is 'a'..='z') }
 
 // Whether a later word is an option, a path or one of a shell's operators.
 fn has_arguments(text: [u8]) -> Bool {
-  (text.cut(' ').1 else return false).words().any(word => {
-    word is ['-' | '/', '-' | 'a'..='z', ..] | ['.', '/', ..] | ['&', '&', ..] | ['|' | '>', ..]
+  (text.cut(' ').1 else return false).words().any(later => {
+    later is ['-' | '/', '-' | 'a'..='z', ..] | ['.', '/', ..] | ['&', '&', ..] | ['|' | '>', ..]
   })
 }
 

@@ -4,6 +4,7 @@ import ./bare
 import ./names
 import ./place { Format, Place }
 import ./syntax { Span, name_bytes }
+import ./wrappers
 
 const keywords: List<Text> = [
   "true", "false", "null", "none", "undefined", "required", "optional", "redacted",
@@ -81,7 +82,12 @@ fn secret_after(line: [u8], word: Span, hints: Hints, here: Place) -> Span? {
     return syntax.quoted(line, next)
   }
 
-  if names.is_secret_name(text) { syntax.value_of(line, word, here) } else { none }
+  if not names.is_secret_name(text) { return none }
+
+  // SQL's function names itself. In small letters, it may also make a form's field.
+  may_be_sql = text == "PASSWORD" or (before.trim_end().ends_with("=") and not here.is_expression())
+  if may_be_sql and wrappers.call_argument(line, word.start) is some(value) { return value }
+  wrappers.token_in(line, word, try syntax.value_of(line, word, here), here)
 }
 
 // The password in scheme://user:password@host. It may have an @, and so may a field after the host.

@@ -27,6 +27,11 @@ expect values_in(`- "POSTGRES_PASSWORD=pg&pw,1"`) == ["pg&pw,1"]
 expect values_in("User Id=sa;Password=two words;") == ["two words"]
 expect values_in(`echo "Password: " ; read typed; echo "done"`).is_empty()
 expect values_in("ftp://ann@example.com:[REDACTED]@example.com/a@b") == ["[REDACTED]"]
+expect values_in("password: Basic Instinct") == ["Basic Instinct"]
+expect values_in("secret: Bearer of bad news") == ["Bearer of bad news"]
+expect values_in(each(`TOKEN=Bearer ${API_TOKEN}`, `token: "Bearer {{ key }}"`)).is_empty()
+expect values_in("Form::password('secret')", is_code: true).is_empty()
+expect values_in("UPDATE user SET pw=scramble('tulip7')") == ["scramble('tulip7'"]
 expect values_in("PASSWORD=$ecret99") == ["$ecret99"]
 expect values_in("PASSWORD='$ecret'") == ["$ecret"]
 

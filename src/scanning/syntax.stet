@@ -4,6 +4,7 @@ import unicode
 import ../secrets { min_size }
 import ./bare
 import ./place { Place }
+import ./wrappers
 
 // A range of bytes in a line or a file.
 pub data Span { start: Int, end: Int }
@@ -147,6 +148,7 @@ pub fn value_of(line: [u8], name: Span, here: Place) -> Span? {
   if line.get(at) == '`' { return none }  // A shell runs this.
   if is_quote_at(line, at) { return quoted(line, at) }
   if line[at..].starts_with(xml_quote) { return unquoted(line, at + xml_quote.size, "\"", _ => false) }
+  if not here.is_expression() and wrappers.call_argument(line, at) is some(value) { return value }
   if ["=", ":", ":=", "?="].any(known => operator == known) {
     bare.value(line, name, at, here)
   } else {
