@@ -18,9 +18,8 @@ const command_bytes =
   ascii_set_where(c => c is 'a'..='z' | 'A'..='Z' | '0'..='9' | '_' | '.' | '-' | '/' | '$')
 
 const word_bytes = ascii_set_where(c => c is 'a'..='z' | 'A'..='Z' | '0'..='9' | '!')
-const connection_delimiters = ascii_set("\r<")
 const setting_marks = ascii_set(";=\"")
-const braces = ascii_set(`{}`)
+const brace_ends = ascii_set(`{}"`)
 
 const connection_keys: List<Text> = [
   "server=", "data source=", "database=", "initial catalog=", "user id=", "uid=",
@@ -31,17 +30,14 @@ const option_delimiters = ascii_set(" \t\r|>")
 
 // The value that begins at `at`. In source code, it has to be part of a string.
 pub fn value(line: [u8], name: Span, at: Int, here: Place) -> Span? {
-  is_tight = at == name.end + 1
+  (lead, is_tight) = (line[..name.start], at == name.end + 1)
   if is_tight {
     if in_connection_string(line, name, at, here) is some(found) { return found }
-    match line.get(name.start - 1) {
-      // A ; that begins the line is a comment's mark.
-      some(';') if name.start > 1 => return in_string(line, name, at, here)
-      some('"' | '\'') => return in_string(line, name, at, here)
-      some('&' | '?') => return syntax.unquoted(line, at, syntax.delimiters, end => line[end] == '&' or ends_argument(line[end..]))
-      else => if here.is_in_string() and line[..name.start].trim_end().ends_with(";") {
-        return in_string(line, name, at, here)
-      }
+    if lead is [.., '&' | '?'] { return in_query(line, at) }
+
+    // A ; that begins the line is a comment's mark.
+    if lead is [.., '"' | '\''] | [.., _, ';'] or (here.is_in_string() and follows_setting(lead)) {
+      return in_string(line, name, at, here)
     }
   }
 
@@ -50,12 +46,16 @@ pub fn value(line: [u8], name: Span, at: Int, here: Place) -> Span? {
   among_others(line, name, at, here)
 }
 
+fn in_query(line: [u8], at: Int) -> Span {
+  syntax.unquoted(line, at, syntax.delimiters, end => line[end] == '&' or ends_argument(line[end..]))
+}
+
 fn on_own_line(line: [u8], name: Span, at: Int, here: Place) -> Span? {
   is_tight = at == name.end + 1
   is_option = name.text(line).starts_with("--")
 
   // In a shell, a command may follow NAME=value.
-  is_word = is_tight and (is_option or here.format is not :properties)
+  is_word = is_tight and not is_property(line, name, here)
   stops = if is_option { option_delimiters } else { blanks }
   var end = at
   while end < line.size {
@@ -69,8 +69,19 @@ fn on_own_line(line: [u8], name: Span, at: Int, here: Place) -> Span? {
   }
 
   found = try syntax.rest_of_line(line[..end], at)
-  may_go_on = is_word and not is_option and here.format is not :shell
-  if may_go_on { with_more_words(line, found, here) } else { found }
+  if not is_tight or is_option or here.format is :shell { return found }
+  if is_word { return with_more_words(line, found, here) }
+
+  // In a property, #42 is no comment.
+  if line[found.end..end] is not [' ', '#', '0'..='9', ..] { return found }
+  Span { ..found, end: (try syntax.rest_of_line(line[..end], found.end + 1)).end }
+}
+
+// A file of properties may also hold a command's options, or quote a command in a comment.
+fn is_property(line: [u8], name: Span, here: Place) -> Bool {
+  is_command = line[name.start] == '-'
+    or (not has_lowercase(name.text(line)) and line[..name.start].trim_start().ends_with(" "))
+  here.format is :properties and not is_command
 }
 
 // The value of a setting in the middle of its line.
@@ -112,12 +123,12 @@ fn in_string(line: [u8], name: Span, at: Int, here: Place) -> Span {
 
 // One word, which keeps any mark that nothing else is seen to follow.
 pub fn word(line: [u8], name: Span, at: Int, here: Place) -> Span {
-  is_form = has_lowercase(name.text(line))
   syntax.unquoted(line, at, blanks, end => {
     is_semicolon(line, end)
-      or closes_string(line[end..])
-      or begins_other_text(line[end..], here)
-      or (is_form and line[end] != '?' and begins_field(line[end..]))
+      or closes_string(line[end..], here)
+      or closes_item(line[end..], here)
+      or begins_secret(line[end..])
+      or begins_sibling(line[end..], name.text(line))
       or line[end..] is ['&', '&', 'a'..='z' | ' ' | '.' | '/', ..] | ['<', '/', ..]
   })
 }
@@ -131,7 +142,7 @@ fn with_more_words(line: [u8], first: Span, here: Place) -> Span {
   }
 
   rest = line[skip_spaces(line, end)..]
-  is_all = rest is [] | ['#' | ';', ..] or closes_string(line[end..]) or begins_other_text(rest, here)
+  is_all = rest is [] | ['#' | ';', ..] or closes_string(line[end..], here) or begins_other_text(rest, here)
   if is_all { Span { ..first, end } } else { first }
 }
 
@@ -139,38 +150,45 @@ fn with_more_words(line: [u8], first: Span, here: Place) -> Span {
 // query much the same way, with &amp; for each semicolon.
 fn in_connection_string(line: [u8], name: Span, at: Int, here: Place) -> Span? {
   if not is_in_connection_string(line, name, at, here) { return none }
-  if in_braces(line, at) is some(inside) { return inside }
+  if in_braces(line, at, here) is some(inside) { return inside }
   is_query = line[..name.start].ends_with("&amp;")
-  whole = syntax.unquoted(line, at, connection_delimiters, end => {
-    is_semicolon(line, end) or closes_string(line[end..]) or (is_query and line[end] == '&')
+  whole = syntax.unquoted(line, at, "\r", end => {
+    is_semicolon(line, end)
+      or closes_string(line[end..], here)
+      or (line[end] == '<' and (line.get(end + 1) == '/' or not here.is_in_string()))
+      or (is_query and line[end..].starts_with("&amp;"))
   })
 
   rest = line[skip_spaces(line, whole.end)..]
-  is_closed = here.is_in_string() or rest is [';'] | [';', '\r' | '<' | '"', ..] or begins_setting(rest)
-  found = if is_closed { whole } else { try before_other_text(line[..whole.end], at, here) }
+  is_closed = here.is_in_string() or closes_setting(rest)
+  found = if is_closed { whole } else { before_other_text(line[..whole.end], at, here) }
 
   // A shell's variables are written the same way, and then a command may follow.
   text = found.text(line)
-  is_command = if is_variable(name.text(line)) {
-    follows_key = part_before(line[..name.start]) is some(previous) and has_connection_key(previous)
-    not (is_closed or follows_key) or has_arguments(text) or text.contains("&&")
-  } else {
-    not is_closed and has_arguments(text)
+  if not is_variable(name.text(line)) {
+    return if is_closed or not has_arguments(text) { found } else { none }
   }
 
-  if is_command { none } else { found }
+  is_among_settings = if name.text(line) == "PASSWORD" {
+    is_closed or (part_before(line[..name.start]) is some(previous) and has_connection_key(previous))
+  } else {
+    here.format is not :shell and begins_field(rest)
+  }
+
+  if is_among_settings and not has_arguments(text) and not text.contains("&&") { found } else { none }
 }
 
 fn is_in_connection_string(line: [u8], name: Span, at: Int, here: Place) -> Bool {
   (text, lead) = (name.text(line), line[..name.start])
-  if is_variable(text) and text != "PASSWORD" { return false }
+  if is_variable(text) and text != "PASSWORD" and not lead.ends_with(";") { return false }
   is_usual_name = text is "Password" | "Pwd" | "PWD"
   if lead.size > 1 and part_before(lead.trim_end()) is some(previous) {
     if lead.ends_with(";") { return previous.is_empty() or is_setting(previous) }
 
-    // With a space, it might also be a comment, or a statement of source code.
-    return is_setting(previous)
-      and (not here.is_expression() or (is_usual_name and has_connection_key(previous)))
+    // With a space, it might also be a comment, or a statement in a program or a script.
+    if here.is_expression() { return is_usual_name and has_connection_key(previous) }
+    is_statement = here.format is :shell and not here.is_in_string() and text[0] is 'a'..='z'
+    return if is_statement { has_connection_key(previous) } else { is_setting(previous) }
   }
 
   // It may also be the first of the settings.
@@ -178,7 +196,12 @@ fn is_in_connection_string(line: [u8], name: Span, at: Int, here: Place) -> Bool
   end = syntax.up_to(line, at, setting_marks).end
   begins_setting(line[end..])
     and is_semicolon(line, end)
-    and (is_usual_name or has_connection_key(line[end + 1..].trim_start()))
+    and (here.is_in_string() or not line[at..end].contains(" #"))
+    and (is_usual_name or has_connection_key(line[end..=syntax.up_to(line, end, "=").end]))
+}
+
+fn follows_setting(lead: [u8]) -> Bool {
+  part_before(lead.trim_end()) is some(previous) and is_setting(previous)
 }
 
 // What stands before the semicolon that ends this text, back to any earlier one.
@@ -188,7 +211,8 @@ fn part_before(lead: [u8]) -> [u8]? {
 }
 
 fn has_connection_key(setting: [u8]) -> Bool {
-  connection_keys.any(key => setting.first_items(key.size).equals_no_case_ascii(key))
+  lower = setting.lower_ascii()
+  connection_keys.any(key => lower.contains(key))
 }
 
 // It may also be a URL, or end in another string or a template.
@@ -196,20 +220,26 @@ fn is_setting(text: [u8]) -> Bool {
   text.has('=') or text.contains("://") or text is [.., '"' | '\'' | '}']
 }
 
-// What's inside Pwd={…}, unless that's a template's name for the password.
-fn in_braces(line: [u8], at: Int) -> Span? {
+// What's inside Pwd={…}. A template's braces hold no value, though they may hold its name.
+fn in_braces(line: [u8], at: Int, here: Place) -> Span? {
   if line.get(at) != '{' { return none }
-  inside = syntax.up_to(line, at + 1, braces)
-  text = inside.text(line)
-  is_template = text.skip(0, spaced_name_bytes) == text.size and names.is_secret_name(text)
-  is_all = line.get(inside.end) == '}' and not continues_word(line[inside.end + 1..])
-  if is_all and not is_template { inside } else { none }
+  if here.is_template { return Span { start: at, end: at } }
+  inside = syntax.up_to(line, at + 1, brace_ends)
+  (text, rest) = (inside.text(line), try line[inside.end..].strip_prefix("\}"))
+  if text.skip(0, spaced_name_bytes) == text.size and names.is_secret_name(text) { return none }
+  is_all = rest is [] | [';' | ' ' | '\r' | '\\' | '<', ..]
+    or rest.starts_with(syntax.xml_quote)
+    or closes_string(rest, here)
+    or closes_item(rest, here)
+  if is_all { inside } else { none }
 }
 
 // A value that nothing closes ends where the text around its connection string goes on.
-fn before_other_text(line: [u8], at: Int, here: Place) -> Span? {
-  found = syntax.unquoted(line, at, connection_delimiters, end => begins_other_text(line[end..], here))
-  syntax.rest_of_line(line[..found.end], at)
+fn before_other_text(line: [u8], at: Int, here: Place) -> Span {
+  syntax.unquoted(line, at, "\r", end => {
+    begins_other_text(line[end..], here)
+      or (blanks.has(line[end]) and syntax.begins_comment(line[end + 1..]))
+  })
 }
 
 // Whether a name is written like an environment variable's. PWD is one of ODBC's.
@@ -244,8 +274,20 @@ pub fn ends_argument(rest: [u8]) -> Bool {
 // A command or an option seldom begins with a capital or a digit.
 fn continues_password(rest: [u8]) -> Bool { rest is ['A'..='Z' | '0'..='9', ..] }
 
-fn closes_string(rest: [u8]) -> Bool {
-  rest is ['"', ..] or (rest is ['\'' | '`', ..] and not continues_word(rest[1..]))
+fn closes_string(rest: [u8], here: Place) -> Bool {
+  match rest {
+    ['"', ..] => true
+    ['\'', ..] => not continues_word(rest[1..])
+    // In source code, it may have opened on another line.
+    ['`', ..] => here.quote == '`' or (here.is_expression() and not continues_word(rest[1..]))
+    else => false
+  }
+}
+
+// Another semicolon may be in a comment.
+fn closes_setting(rest: [u8]) -> Bool {
+  next = rest.strip_prefix(";") else return false
+  begins_setting(rest) or next.trim_start() is [] | ['#' | '<' | '"' | '`', ..]
 }
 
 fn closes_item(rest: [u8], here: Place) -> Bool {
@@ -263,12 +305,18 @@ fn begins_setting(rest: [u8]) -> Bool {
 
 // As in `&v2=`. Where fields are expected, any name will do.
 pub fn begins_field(rest: [u8]) -> Bool {
-  (rest.strip_prefix("?") else after_separator(rest)) is some(next) and is_field(next)
+  after_separator(rest) is some(next) and is_field(next)
 }
 
-fn is_field(text: [u8]) -> Bool {
+pub fn is_field(text: [u8]) -> Bool {
   name_end = text.skip(0, field_name_bytes)
   name_end > 0 and text.get(name_end) == '='
+}
+
+// Whether this is a setting of the same sort: any field after a form's, or a variable after another.
+fn begins_sibling(rest: [u8], name: [u8]) -> Bool {
+  next = (after_separator(rest) else return false).trim_start()
+  is_field(next) and (has_lowercase(name) or (begins_setting(rest) and next[0] is 'A'..='Z'))
 }
 
 // As in `&pw2=` or ` token: `.

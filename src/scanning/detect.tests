@@ -508,3 +508,27 @@ test "a scheme or a function that a secret is written with isn't part of it" (pi
 
   expect misread(shapes, drawn_password(picks), "settings") == []
 }
+
+test "what only resembles a connection string, a form or a property isn't read as one" {
+  (path, shape, password) = each(
+    ("run.sh", "user=bob; password=VALUE run", "tulip7"),
+    ("run.sh", "PGPASSWORD=VALUE Rscript", "tulip7"),
+    ("run.sh", `docker run -e "DB_PASSWORD=VALUE" app`, "tulip7&user=app"),
+    ("run.sh", "mount -o password=VALUE,rw //nas/a /mnt", "tulip7"),
+    (".env", "DB_PASSWORD=VALUE # live", "Smith;sons1"),
+    (".env", "Password=VALUE # old; user=bob", "tulip7"),
+    (".env", "CONN=Server=db;Password=VALUE; # live", "Blue #42"),
+    (".env", "CONN=Server=db;Password=VALUE", "\{tulip\}`!7"),
+    (".env", "VARIABLES=A=b;DB_PASS=VALUE;C=d", "two words"),
+    ("app.json", `{"Db":"Password=VALUE;Server=db"}`, "\{tu<lip7"),
+    ("app.properties", "# PGPASSWORD=VALUE pg_dump shop", "tulip7"),
+    ("app.properties", "  -Ddb.password=VALUE -Xmx1g", "tulip7"),
+    ("app.properties", "db.password=VALUE # live", "Blue Horse #42"),
+  )
+  expect misread([shape], password, path) == []
+}
+
+test "in source code, a statement or a template after a semicolon isn't a password" {
+  line = each(`user="bob"; password=typed;`, `c = $"Server={host}; Password={value};";`)
+  expect found_in(line, "Db.cs").is_empty()
+}

@@ -22,7 +22,13 @@ pub fn Format.of(path: Str, content: [u8]) -> Format {
 }
 
 // A place in a line of a file, with the string and the number of brackets that are open there.
-pub data Place { format: Format, at: Int = 0, quote: u8? = none, depth: Int = 0 }
+pub data Place {
+  format: Format,
+  at: Int = 0,
+  quote: u8? = none,
+  is_template: Bool = false,  // In that string, braces hold an expression, as they do in f"…".
+  depth: Int = 0,
+}
 
 pub fn Place.is_code(self) -> Bool { @format is :code }
 
@@ -37,8 +43,10 @@ pub fn Place.move_to(edit self, line: [u8], later: Int) {
     match line[at] {
       '"' | '\'' | '`' if line.get(at - 1) != '\\' => if @quote == line[at] {
         @quote = none
+        @is_template = false
       } else if @quote is none and not is_apostrophe(line[..at + 1]) {
         @quote = line[at]
+        @is_template = line[..at] is [.., '$' | 'f'] | [.., '$', '@']
       }
       '(' | '[' | '{' if @quote is none => @depth += 1
       ')' | ']' | '}' if @is_in_brackets() => @depth -= 1

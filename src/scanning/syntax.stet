@@ -23,7 +23,7 @@ pub const quotes = ascii_set("\"'`")
 const operators = ascii_set("=:>?")
 pub const cdata_start = "<![CDATA["
 const cdata_end = "]]>"
-const xml_quote = "&quot;"
+pub const xml_quote = "&quot;"
 
 // What always ends a bare value in the middle of a command or a query.
 pub const delimiters = ascii_set(" \t\r;|\"'`<>)]\}")
