@@ -25,6 +25,7 @@ test "a hint needs 20 characters, and shows at most 4 bytes" {
 }
 
 test "a long password keeps its hint, though it has punctuation or is several plain words" {
-  value = each("Blue Horse Battery Staple 42", "Smith&Sons,2023;Shop@123", "u8/Jd2+kQ0xVb7Lm3Zr9Tw==")
+  value =
+    each("Blue Horse Battery Staple 42", "Smith&Sons,2023;Shop@123", "u8/Jd2+kQ0xVb7Lm3Zr9Tw==")
   expect knowing([value]).hint(0).text == "***{value.last_bytes(4)}"
 }

@@ -1,6 +1,6 @@
 // Finds the values in a line that are secrets because of what stands around them.
 import ../secrets { min_size }
-import ./bare
+import ./marks
 import ./names
 import ./place { Format, Place }
 import ./syntax { Span, name_bytes }
@@ -94,7 +94,8 @@ fn secret_after(line: [u8], word: Span, hints: Hints, here: Place) -> Span? {
 fn url_password(line: [u8], start: Int) -> Span? {
   var login_end: Int? = none, may_be_host = true, needs_port = false
   for at in start..syntax.up_to(line, start, authority_ends).end {
-    is_field = bare.begins_field(line[at..]) or (line[at] == '?' and bare.is_field(line[at + 1..]))
+    is_field =
+      marks.begins_field(line[at..]) or (line[at] == '?' and marks.is_field(line[at + 1..]))
     if is_field and (may_be_host or login_end is not none) { break }
     match line[at] {
       '@' => login_end = at

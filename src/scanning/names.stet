@@ -55,3 +55,5 @@ pub fn is_secret_name(name: [u8]) -> Bool {
 }
 
 pub fn ends_in_key(name: [u8]) -> Bool { words_of(name).last() == "key" }
+
+pub fn has_lowercase(name: [u8]) -> Bool { name.any(byte => byte is 'a'..='z') }

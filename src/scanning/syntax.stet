@@ -3,6 +3,7 @@
 import unicode
 import ../secrets { min_size }
 import ./bare
+import ./marks
 import ./place { Place }
 import ./wrappers
 
@@ -41,6 +42,11 @@ pub fn each_line<E>(content: [u8], visit: fn(Span) fails E) fails E {
 }
 
 pub fn is_quote_at(line: [u8], at: Int) -> Bool { line.get(at) is some(byte) and quotes.has(byte) }
+
+// The one in &amp; doesn't count.
+pub fn is_semicolon(line: [u8], at: Int) -> Bool {
+  line[at] == ';' and not line[..at].ends_with("&amp")
+}
 
 pub fn up_to(line: [u8], start: Int, stops: AsciiSet) -> Span {
   Span { start, end: start + (line[start..].find_in(stops) else (line.size - start)) }
@@ -94,7 +100,7 @@ pub fn quoted(line: [u8], at: Int) -> Span? {
 // A value among others, with or without quotes.
 pub fn argument(line: [u8], at: Int) -> Span? {
   if is_quote_at(line, at) { return quoted(line, at) }
-  unquoted(line, at, delimiters, end => bare.ends_argument(line[end..]))
+  unquoted(line, at, delimiters, end => marks.ends_argument(line[end..]))
 }
 
 // A value that takes the rest of its line, apart from a comment or a final mark.
@@ -147,7 +153,10 @@ pub fn value_of(line: [u8], name: Span, here: Place) -> Span? {
   if here.is_code() and string_in_code(line, at) is some(value) { return value }
   if line.get(at) == '`' { return none }  // A shell runs this.
   if is_quote_at(line, at) { return quoted(line, at) }
-  if line[at..].starts_with(xml_quote) { return unquoted(line, at + xml_quote.size, "\"", _ => false) }
+  if line[at..].starts_with(xml_quote) {
+    return unquoted(line, at + xml_quote.size, "\"", _ => false)
+  }
+
   if not here.is_expression() and wrappers.call_argument(line, at) is some(value) { return value }
   if ["=", ":", ":=", "?="].any(known => operator == known) {
     bare.value(line, name, at, here)

@@ -1,11 +1,12 @@
-// Finds the secret in `Bearer …` or `PASSWORD('…')`, whose other words are the same for any secret.
+// Finds the secret in `Bearer …` or `PASSWORD('…')`, which wrap every secret alike.
 import ./bare
 import ./place { Place }
 import ./syntax { Span, name_bytes, skip_spaces }
 
 // Other functions' arguments mostly say where a secret is kept, as in env('DB_PASSWORD').
 const sql_functions: List<Text> = [
-  "password", "old_password", "md5", "sha", "sha1", "sha2", "crypt", "encrypt", "aes_encrypt", "unhex",
+  "password", "old_password", "md5", "sha", "sha1", "sha2", "crypt", "encrypt", "aes_encrypt",
+  "unhex",
 ]
 
 const max_nesting = 3
