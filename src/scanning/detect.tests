@@ -532,3 +532,12 @@ test "in source code, a statement or a template after a semicolon isn't a passwo
   line = each(`user="bob"; password=typed;`, `c = $"Server={host}; Password={value};";`)
   expect found_in(line, "Db.cs").is_empty()
 }
+
+test "a value whose end is unclear runs on, as README.md says" {
+  (shape, value) = each(
+    ("# password: VALUE", "tulip7 (changed in May)"),
+    ("pw = VALUE", `isLive ? "moonlight" : "tulip7"`),
+    ("DATABASE_URL=postgres://app:VALUE@db/shop", "Kx7/mQ2z"),
+  )
+  expect misread([shape], value, each(".env", "app.yml", "app.properties")) == []
+}

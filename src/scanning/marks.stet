@@ -61,6 +61,11 @@ pub fn ends_argument(rest: [u8]) -> Bool {
   not continues_password(rest[1..]) or rest.get(rest.skip(1, name_bytes)) is some('=' | ':')
 }
 
+// In a URL, a path or a field does.
+pub fn ends_host(rest: [u8]) -> Bool {
+  rest is ['/', ..] or (rest is ['?', ..] and is_field(rest[1..])) or begins_field(rest)
+}
+
 pub fn closes_string(rest: [u8], here: Place) -> Bool {
   match rest {
     ['"', ..] => true
