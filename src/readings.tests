@@ -120,3 +120,32 @@ test "a dismissed sample doesn't hide the token that replaces it" with scenarios
     expect fay.get("{project}/credentials/2").text_at("status") == "open"
   })
 }
+
+// These were made for this test, by `openssl ecparam -name prime256v1 -genkey -param_enc explicit`.
+test "revoking a key doesn't close another that has the same parameters" with scenarios {
+  first = """
+    [REDACTED]
+    """
+  second = """
+    [REDACTED]
+    """
+  expect_kept_apart("key.pem", first, second)
+}
