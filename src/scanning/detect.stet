@@ -2,6 +2,7 @@
 import ./context
 import ./next_line
 import ./place { Format }
+import ./private_keys
 import ./randomness
 import ./syntax { Span, trimmed }
 
@@ -14,7 +15,7 @@ pub fn findings_in(path: Str, content: [u8]) -> List<Finding> {
   var findings = List<Finding>(), is_in_block = List.filled(content.size, false)
   for block in pem_blocks(content) {
     for at in block.body.start..block.body.end { is_in_block[at] = true }
-    if block.is_private and middle_line(content, block.body) is some(span) {
+    if block.is_private and private_keys.own_line(content, block.body) is some(span) {
       findings.push(Finding { span, reason: :private_key })
     }
   }
@@ -72,16 +73,4 @@ fn pem_blocks(content: [u8]) -> List<PemBlock> {
   }
 
   blocks
-}
-
-const base64_bytes = ascii_set_where(c => c is 'a'..='z' | 'A'..='Z' | '0'..='9' | '+' | '/' | '=')
-const min_key_line = 32
-
-// A key is known by its middle line, which stays the same however a copy is indented or escaped.
-// Its first line wouldn't do, since different keys may share that.
-fn middle_line(content: [u8], body: Span) -> Span? {
-  lines = randomness.runs_of(body.text(content), base64_bytes, min_key_line)
-  middle = (try lines.get(lines.size / 2)).shifted(body.start)
-  follows_escape = content[middle.start - 1] == '\\'  // The n of \n isn't part of it.
-  if follows_escape { Span { ..middle, start: middle.start + 1 } } else { middle }
 }

@@ -1,10 +1,9 @@
 // Each private key is one credential. These have the layout of real keys, with drawn numbers.
-import codec
 import random
 import ../secrets { Secrets }
 import ./scan { File, Scan }
 
-fn field(tag: u8, content: [u8]) -> List<u8> {
+fn tagged(tag: u8, content: [u8]) -> List<u8> {
   size = u16(content.size).be_bytes()
   header: List<u8> = match content.size {
     0..=127 => [tag, size[1]]
@@ -15,7 +14,7 @@ fn field(tag: u8, content: [u8]) -> List<u8> {
   concat([header, content])
 }
 
-fn sequence(fields: [[u8]]) -> List<u8> { field(0x30, concat(fields)) }
+fn sequence(fields: [[u8]]) -> List<u8> { tagged(0x30, concat(fields)) }
 
 fn hex(digits: Str) -> List<u8> { codec.from_hex(digits) else panic("it's hex") }
 
@@ -32,17 +31,17 @@ fn pem(label: Str, key: [u8]) -> Text {
 fn pkcs8(algorithm: Str, parameters: [u8], key: [u8]) -> Text {
   pem("", sequence([
     hex("020100"),
-    sequence([field(6, hex(algorithm)), parameters]),
-    field(4, key),
+    sequence([tagged(6, hex(algorithm)), parameters]),
+    tagged(4, key),
   ]))
 }
 
 // An EC key in SEC 1 and in PKCS #8.
 fn ec_keys(seed: Int, size: Int, parameters: [u8], has_point: Bool) -> List<Text> {
-  number = concat([hex("020101"), field(4, drawn(seed, size))])
-  point = if has_point { field(0xa1, field(3, drawn(seed, 2 * size + 2))) } else { List<u8>() }
+  number = concat([hex("020101"), tagged(4, drawn(seed, size))])
+  point = if has_point { tagged(0xa1, tagged(3, drawn(seed, 2 * size + 2))) } else { List<u8>() }
   [
-    pem("EC ", sequence([number, field(0xa0, parameters), point])),
+    pem("EC ", sequence([number, tagged(0xa0, parameters), point])),
     pkcs8("2a8648ce3d0201", parameters, sequence([number, point])),
   ]
 }
@@ -51,13 +50,13 @@ fn ec_keys(seed: Int, size: Int, parameters: [u8], has_point: Bool) -> List<Text
 fn keys_with_parameters(seed: Int, shift: Int) -> List<Text> {
   var keys = List<Text>()
   for size in [32, 48, 66] {
-    curve = sequence([field(2, drawn(0, 6 * size + 30 + shift))])
+    curve = sequence([tagged(2, drawn(0, 6 * size + 30 + shift))])
     for has_point in [true, false] { keys.append(ec_keys(seed, size, curve, has_point)) }
   }
 
   for (p, q) in [(128, 20), (256, 28), (384, 32)] {
-    group = concat([field(2, drawn(0, p + shift)), field(2, drawn(0, q)), field(2, drawn(0, p))])
-    (y, x) = (field(2, drawn(seed, p)), field(2, drawn(seed, q)))
+    group = concat([tagged(2, drawn(0, p + shift)), tagged(2, drawn(0, q)), tagged(2, drawn(0, p))])
+    (y, x) = (tagged(2, drawn(seed, p)), tagged(2, drawn(seed, q)))
     keys.push(pem("DSA ", sequence([hex("020100"), group, y, x])))
     keys.push(pkcs8("2a8648ce380401", sequence([group]), x))
   }
@@ -67,13 +66,13 @@ fn keys_with_parameters(seed: Int, shift: Int) -> List<Text> {
 
 // RSA in both forms, RSA-PSS with its few parameters, Ed25519 and a named curve.
 fn common_keys(seed: Int) -> List<Text> {
-  numbers = [257, 3, 256, 129, 130, 128, 127, 126].flat_map(size => field(2, drawn(seed, size)))
+  numbers = [257, 3, 256, 129, 130, 128, 127, 126].flat_map(size => tagged(2, drawn(seed, size)))
   rsa = sequence([hex("020100"), numbers])
   ec_keys(seed, 32, hex("06082a8648ce3d030107"), true) + [
     pem("RSA ", rsa),
     pkcs8("2a864886f70d010101", hex("0500"), rsa),
-    pkcs8("2a864886f70d01010a", sequence([field(0xa0, drawn(0, 50))]), rsa),
-    pkcs8("2b6570", [], field(4, drawn(seed, 32))),
+    pkcs8("2a864886f70d01010a", sequence([tagged(0xa0, drawn(0, 50))]), rsa),
+    pkcs8("2b6570", [], tagged(4, drawn(seed, 32))),
   ]
 }
 
@@ -102,5 +101,21 @@ test "a common key that was saved by its middle line isn't listed again" {
     known.add(lines[lines.size / 2])
     found = scan_of(four_ways(key), known)
     expect found.new_reasons == [] and found.copies[0].size == 4
+  }
+}
+
+test "a key is still one credential when source code joins its lines" {
+  joint = each("\\n\" +\n  \"", "\");\n  text.append(\"")
+  for key in keys_with_parameters(1, each(0..48)) {
+    found = scan_of([copy key, key.replace("\n", joint)])
+    expect found.copies.map(copies => copies.size) == [2]
+  }
+}
+
+test "a damaged key is still listed" (at: u16, digit: u8) {
+  for key in keys_with_parameters(1, 0) {
+    place = 32 + Int(at) % (key.size - 64)
+    damaged = "{key[..place]}{codec.base64([digit])[..1]}{key[place + 1..]}"
+    expect scan_of([damaged]).new_reasons == [:private_key]
   }
 }

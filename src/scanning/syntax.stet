@@ -12,6 +12,8 @@ pub data Span { start: Int, end: Int }
 
 pub fn Span.text(self, whole: [u8]) -> [u8] { whole[@start..@end] }
 
+pub fn Span.size(self) -> Int { @end - @start }
+
 pub fn Span.shifted(self, offset: Int) -> Span {
   Span { start: @start + offset, end: @end + offset }
 }
