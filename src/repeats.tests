@@ -28,3 +28,29 @@ test "a repeated revocation doesn't say that a returned password is closed" with
     }
   })
 }
+
+test "a repeat gets its first reply only if that said open, and never changes anything"
+    with scenarios {
+  (step, done) = (each("issue", "deploy", "revoke"), each(true, false))
+  before = each("present", "absent", "dismissed", "closed")
+  with_server(() => {
+    (_, fay, project) = set_up_team()
+    (first, repeater) = ("{project}/credentials/1", fay.with_header("idempotency-key", "a"))
+    _ = send(fay, project, [(".env", "PW=tulip7")])
+    if before == "dismissed" { _ = dismiss(fay, first, 1) }
+    if before == "closed" { _ = mark(fay, first, "revoke") }
+    if before is "absent" | "closed" { _ = send(fay, project, []) }
+    reply = mark(repeater, first, step, done)
+
+    _ = send(fay, project, [("run.sh", "login tulip7")])
+    shown = fay.get(first)
+    repeat = mark(repeater, first, step, done)
+    if reply.text_at("status") == "open" {
+      expect repeat.status() == 200 and repeat.body == reply.body
+    } else {
+      expect repeat.status() == 409 and repeat.text_at("error") == "already_done"
+    }
+
+    expect shown.text_at("status") == "open" and fay.get(first).body == shown.body
+  })
+}
