@@ -94,7 +94,7 @@ fn mark_step(
   step: Step,
   mark: Mark,
 ) -> Response {
-  database.write(request, caller, (state, tx) => {
+  response = database.write(request, caller, (state, tx) => {
     viewer = access.writer_for(state, tx, project)
     var credential = viewer.open(error.found(state.credentials.get((project, id))))
     member = error.found(tx.members.get(tx.user_id))
@@ -102,10 +102,17 @@ fn mark_step(
     credential.mark(step, if mark.done { confirmation } else { none })
     state.credentials.put((project, id), Private(project, credential))
 
-    // A repeat of this request would get the stored reply, even once the dismissal had lapsed.
-    if credential.status() is :dismissed { tx.mark_response_secret() }
+    // A repeat of this request would get the stored reply, even once the credential had reopened.
+    if credential.status() is not :open { tx.mark_response_secret() }
     marked(credential)
   })
+
+  // Data that an earlier version saved may have such a reply.
+  if response.is_repeat and response.bytes() is some(body) and body.contains(`"closed"`) {
+    fail error.conflict("That was done already.", code: "already_done")
+  }
+
+  response
 }
 
 type ReasonText = Text
