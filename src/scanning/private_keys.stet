@@ -1,6 +1,7 @@
 // Chooses the line that a private key is known by. A line stays the same however a copy is indented
 // or quoted.
 import codec
+import ../secrets { min_size }
 import ./randomness { runs_of }
 import ./syntax { Span }
 
@@ -34,7 +35,10 @@ pub fn own_line(content: [u8], body: Span) -> Span? {
   // Otherwise it's the line that has the middle of the key's own number.
   var place = (layout.own.start + layout.own.size() / 2) * 4 / 3
   for line in lines {
-    if place < line.size() { return line }
+    if place < line.size() {
+      return if line.size() >= min_size { line } else { usual }
+    }
+
     place -= line.size()
   }
 
