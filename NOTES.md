@@ -1,7 +1,9 @@
 # Notes
 
 ## Open questions
-None.
+- Should a long passphrase lose its hint? Plain words are taken for one password, and keep the hint that they
+  had. But the text may be a sentence that ends in a short password, as `password: was moonlight and is now rose`
+  is, and the hint then breaks rule 14. Only hiding the hint of every value with a space would rule that out.
 
 ## Rules that must always hold
 1. No response shows a whole secret, even in the text around it, and even one that's dismissed.
@@ -16,6 +18,8 @@ None.
 10. Dismissing never closes a credential, and never clears anyone who could have seen it.
 11. A file in a skipped folder never adds a credential to the list.
 12. A snapshot that skips nothing is judged exactly as it was before folders could be skipped.
+13. Revoking or dismissing one secret never closes or hides a different one.
+14. A hint shows nothing of a password of under 20 characters.
 
 ## Other rules
 The owner has settled these:
@@ -35,6 +39,8 @@ The owner has settled these:
 - A skipped folder is still searched for known values.
 - A value that's first recognized in a formerly skipped folder counts from the snapshot before, until the
   client moves the baseline.
+- In a properties file, a password may have spaces. A space after a connection string's `;` makes no difference.
+- A repeated `idempotency-key` gets 409 `already_done` if its first reply said `dismissed` or `closed`.
 
 The rest:
 - A copy of a known value in a skipped folder counts like any other, toward the limit on copies too. That
@@ -43,12 +49,13 @@ The rest:
 - In an excerpt from a skipped file, what would have been picked out is `***` too, though it isn't listed.
 - A secret has at least 4 bytes, or 20 if only its randomness marks it. UUIDs, labeled digests and
   certificates aren't taken for random secrets.
-- A value without quotes ends at what looks like the next command, setting or comment. A random one leaves
-  out an option, an escape or a path before it. A random word that's mostly a known value is a copy of it.
-- A private key is known by its middle line. README.md says how others are picked out, and which copies count.
+- README.md says where a value ends, what a private key is known by, and which copies count.
+- A random value leaves out an option, an escape or a path before it.
+- `Basic` and `Token` are left out of a value as `Bearer` is, unless its name says that it's a password.
+  So are SQL's `MD5(…)` and its like.
+- In a connection string that's a template, such as C#'s `$"…"`, `Password={…}` holds no value.
 - An excerpt keeps punctuation, the name of a setting that begins the line, and the secret's own name.
   Secrets are `***`, and other words `…`.
-- A `hint` is the last 4 bytes of a value of 20 characters or more. A shorter one shows nothing.
 - Masking covers a project's own secrets, in text from people and files. The API's own words, ids,
   numbers and dates aren't masked.
 - Paths, names and excerpts are stored unencrypted. Values, and the reasons for dismissals, are encrypted.
@@ -61,7 +68,6 @@ The rest:
 - Of two snapshots that overlap, one may get 409 and has to be sent again. One that repeats an
   `idempotency-key` gets 409 `already_done`.
 - Once someone has left a team, repeating the key of any of their earlier writes gets 409 `already_done`.
-- So that no stale `dismissed` is shown, a repeated key also gets that 409 if its first reply had that status.
 - The ranking goes by status (open, dismissed, closed), then by contractors, and then by files, past or present.
 - An excerpt can change though its file doesn't, when a word near the copy is newly recognized as a secret.
   That lapses a dismissal too.

@@ -35,6 +35,20 @@ The freelancer finds a password, revokes it and removes it. It's then closed, an
     call $fay $project/snapshots --json '{"files":[{"path":"web/.env","content":"DB_PASSWORD="}]}'
     call $fay $project/credentials/1
 
+## Backing up
+
+Stop the server, copy its whole data folder, and start it again. Keep the copy on another machine.
+
+    tar -czf register.tgz -C data .
+
+To restore, unpack that into an empty folder, and start the server on it with the same `REGISTER_KEY`.
+
+    mkdir -m 700 restored && tar -xzf register.tgz -C restored
+    DATA=restored tmp/main
+
+The key isn't in the backup, so keep a copy of it elsewhere. Paths, names and excerpts are, unencrypted.
+A data file that's cut short may start with only its older part, so check the log and your latest snapshot.
+
 ## Routes
 
 | Route | What it does |
@@ -123,6 +137,46 @@ A value is picked out by its name, by the command or URL around it, or by its ra
   name secrets, but `GPG_KEY_SHA256` and `SHA256_KEY_OLD` don't, and nor does `key` in `alg=md5 key=…`.
   Such a name isn't enough by itself: its value still has to look random.
 
+### Where a value ends
+
+A quoted value ends at its quote. For any other, the rule is that **it runs on until something else is seen
+to begin,** such as another setting, a comment, a command or a URL's host.
+
+- A password may have spaces in a connection string, after `password: ` or `password = `, and in a
+  `.properties`, `.ini` or `.cnf` file.
+- Where a command could follow, as after `PW=tulip7`, a space begins one. Outside a shell script, that's
+  not so if every word that's left begins with a capital or a digit, as in `PW=Blue Horse 42`.
+- In the middle of a command, a comma or an `&` begins something else unless a capital or a digit follows.
+- In `Bearer tulip7`, `PASSWORD('tulip7')` and a connection string's `Pwd={tulip7}`, the secret is `tulip7`.
+
+So where the text doesn't settle it, the value runs on:
+
+| Line | Value |
+|-|-|
+| `DATABASE_URL=postgres://app:[REDACTED]@db/shop` | `[REDACTED]` |
+| `# password: tulip7 (changed in May)` | `tulip7 (changed in May)` |
+| `pw = isLive ? "moonlight" : "tulip7"` | `isLive ? "moonlight" : "tulip7"` |
+
+The limit is that a guess can be wrong either way. In the last two rows, copies of `tulip7` aren't found or
+masked, so the credential can close while a file has one. And a password stops short if its own text looks
+like something else, as `PW=blue horse` does in `.env`. It's then one credential with any other that begins
+alike. To settle either, send a snapshot that also has the password in quotes, as in `PW="tulip7"`.
+
+A hint is the last 4 bytes of a value of 20 characters or more. A value that ran on could end in a short
+password, so there's no hint if it has a quote, another setting, or several words that aren't plain.
+Plain words are letters alone, or numbers of up to three digits. Those are taken for one passphrase, so
+`password: was moonlight and is now rose` does show `***rose`.
+
+### Private keys
+
+A key is known by its middle line. If that holds parameters that other keys may share, as in a DSA or DH key,
+or an EC key with explicit parameters, it's known by a line of its own number.
+
+Two keys may still be taken for one if they're:
+- keys with shared parameters, in a form other than PKCS #8, SEC 1 or OpenSSL's own for DSA, such as OpenSSH's or PGP's
+- such keys when they're cut short, or have their own characters escaped, as `/` is by `\/`
+- OpenSSH or PGP keys whose middle line falls in text that they share, such as a very long comment
+
 ## Which copies count
 
 Once a value is recognized, the same bytes count as a copy in any file, whether or not anything there
@@ -144,6 +198,22 @@ snapshots from before it was recognized, and a contractor who could have seen it
 
 ## Other limits
 
+These can close a credential wrongly, as can the limits in the two sections above:
+- A password that's escaped where it's found is known only in that form. After `Smith&amp;Sons1`, a plain
+  `Smith&Sons1` isn't counted or masked. So it goes for `\/`, `\:`, `\$` and `$$`.
+- A key whose line breaks are removed, put back or moved is a new credential, without its former readers.
+  The old one can then close. So it goes for a key that's converted to another form.
+- A snapshot that's refused reopens nothing. False alarms and withdrawn grants use up a project's limits for
+  good, and one harmless file, such as an email with an attachment, can get a 422 that doesn't name it.
+- A random word that's mostly a known value is a copy of it, and isn't listed, even if that one is dismissed.
+
+The rest:
+- Some everyday passwords aren't picked out, such as PHP's `pg_connect("host=db password=tulip7")` and
+  `PASSWORD=N'tulip7'`. A lock file, such as `go.sum`, may add a false alarm for each package.
+- A value that has ever returned stays `returned` while it's in a file, so `?presence=leftover` omits it.
+  Renaming a file makes its value a `leftover`.
+- A mask can give a weak password away. With `postgres`, a file is shown as `***ql.conf`.
+- In a file with a byte-order mark, moving a copy off the first line lapses its dismissal.
 - Teammates are trusted, so guessing isn't limited. One can confirm a guess at a secret by seeing it
   masked, or try many in one snapshot, and so recover a weak password that's been deleted.
 - Anyone may make any number of accounts, add any account to a project, and send costly snapshots as
@@ -159,16 +229,16 @@ snapshots from before it was recognized, and a contractor who could have seen it
   though an excerpt masks it where it's marked.
 - Joining or logging in may repeat the account's own name, unmasked.
 - Values and excerpts that are already saved aren't repaired. If an earlier version misread a value,
-  the next snapshot adds the right one as a new credential, so read the two together.
+  the next snapshot adds the right one as a new credential, so read the two together. That includes a key
+  that was known by its parameters.
 - Data that an earlier version saved under two keys starts with either. A project under the other one
   answers 500, and so does `GET /projects` for its team. Its client can delete it by its id.
 
 ## What's proved, and what isn't
 
 The proofs trust sign-in and the store, and they share two gaps:
-- They're about the value that was picked out, which may not be the real secret. If it takes in other text,
-  the real secret's copies are missed and aren't masked. Its credential can then close while a file still
-  holds it, and its hint can show some or all of a short password. REVIEWS.md has cases.
+- They're about the value that was picked out, which may not be the real secret. "Where a value ends" and
+  "Private keys" say when it isn't, and what can then go wrong.
 - Reading a request and showing the answer are only tested. That includes accepting a good request, and acting
   on the very folders, days, checklist step or snapshot that it names.
 
@@ -222,8 +292,9 @@ Only tested:
 - That nobody outside a team can tell that its project exists.
 - That the routes show what the code above decides. They're compared with a plain model of the register.
 - That a coincidence needs its revocation, the `lapsed` count, and that a repeated request doesn't show
-  a lapsed dismissal as dismissed.
+  a reopened credential as dismissed or closed.
 - Encryption on disk, refusing a wrong key, crashes and races.
 - That reads still answer on the costliest projects that the limits allow.
 - Picking out secrets. That's a heuristic, which misses some and reports some harmless values.
+- That different passwords and keys are kept apart, and that a value that ran on shows no short password in its hint.
 - That an excerpt leaves out a password that wasn't picked out.

@@ -6,7 +6,12 @@
 //   is `Redacted`, which only `Secrets.redact` makes. package.stet keeps outside text out of
 //   errors, and leaks.tests tries every route.
 // - A credential is closed while it's in a file or isn't revoked. See the claims in
-//   credential.stet, and those on `save` in snapshots.stet.
+//   credential.stet, and those on `save` in snapshots.stet. register.stet gives no repeated
+//   request a stored `closed`.
+// - Two secrets are taken for one, so that revoking or dismissing one hides the other. That each is
+//   picked out whole is tested in scanning/detect.tests and scanning/private_keys.tests.
+// - A hint shows part of a short password. See the claims on `Secrets.hint`, and for a password
+//   that's run together with other text, scanning/scan.tests.
 // - A credential is shown as dismissed after a new copy has come. See the claims on
 //   `Credential.observe` and `save`. `State.rules` refuses a change that adds a copy under a
 //   dismissal, and register.stet stores no such reply for a repeated request.

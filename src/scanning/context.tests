@@ -58,8 +58,35 @@ expect values_in("url: https://example.com:8443/a@b").is_empty()
 
 test "any line gives spans that are inside it, in order" (pieces: List<u8>, format: Format) {
   parts = [
-    "token", "--pw", "=", ":", " ", "'", "\"", "\\", "://", "@", "mysql", "-p", "<", ">", "(", ",",
-    "é", "#", ";", "&", "&amp;", "&quot;", "\{", "\}", "`", "/", "Password=", "PASSWORD", "Bearer ",
+    "token",
+    "--pw",
+    "=",
+    ":",
+    " ",
+    "'",
+    "\"",
+    "\\",
+    "://",
+    "@",
+    "mysql",
+    "-p",
+    "<",
+    ">",
+    "(",
+    ",",
+    "é",
+    "#",
+    ";",
+    "&",
+    "&amp;",
+    "&quot;",
+    "\{",
+    "\}",
+    "`",
+    "/",
+    "Password=",
+    "PASSWORD",
+    "Bearer ",
   ]
   line = pieces.map(piece => parts[Int(piece) % parts.size]).join("")
   var last_end = 0
