@@ -1,5 +1,5 @@
 // Compares the whole server with a plain model. The model keeps every snapshot and works each
-// answer out afresh from NOTES.md's rules. It shares no code with the server.
+// answer out afresh from the rules in README.md and NOTES.md. It shares no code with the server.
 import json { Json }
 import server/scenarios { TestClient, kill, start }
 import ./scenes { dismiss, let_read, mark, send, set_baseline, set_up_team, with_server }
