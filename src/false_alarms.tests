@@ -78,6 +78,22 @@ test "a refused dismissal changes nothing" with scenarios {
   })
 }
 
+test "a dismissal is refused as closed, then as not the latest, and then as not revoked"
+    with scenarios {
+  with_server(() => {
+    (_, fay, project) = set_up_team()
+    first = "{project}/credentials/1"
+    _ = send(fay, project, [(".env", "PW=tulip7")])
+    _ = send(fay, project, [])
+    stale = dismiss(fay, first, 1, "coincidence")
+    unrevoked = dismiss(fay, first, 2, "coincidence")
+    _ = mark(fay, first, "revoke")
+    closed = dismiss(fay, first, 1, "coincidence")
+    expect [stale, unrevoked, closed].map(reply => (reply.status(), reply.text_at("error")))
+      == [(409, "not_latest"), (409, "not_revoked"), (409, "closed")]
+  })
+}
+
 test "a coincidence is dismissed only while it's confirmed revoked" with scenarios {
   with_server(() => {
     (_, fay, project) = set_up_shop()

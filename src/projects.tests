@@ -1,5 +1,5 @@
 import server/scenarios { anonymous }
-import ./scenes { add_project, mark, send, set_up_team, sign_up, with_server }
+import ./scenes { add_project, dismiss, mark, send, set_up_team, sign_up, with_server }
 
 test "a project is seen by its team, and nobody else" with scenarios {
   with_server(() => {
@@ -53,5 +53,44 @@ test "a dismissed freelancer can't get a reply again by repeating its key" with 
     expect cleo.delete("{project}/team/{fay_id}").status() == 204
     repeat = mark(fay, "{project}/credentials/1", "revoke")
     expect repeat.status() == 409 and repeat.text_at("error") == "already_done"
+  })
+}
+
+test "a freelancer's projects come 20 at a time" with scenarios {
+  with_server(() => {
+    fay = sign_up("fay")
+    var joined = List<Text>()
+    for client in ["cleo", "carl", "cora"].map(name => sign_up(name)) {
+      for _ in 0..7 {
+        project = add_project(client)
+        expect client.post("{project}/team", `{"name":"fay"}`).status() == 201
+        joined.push(project)
+      }
+    }
+
+    first = fay.get("/projects")
+    last = fay.get("/projects?from={first.text_at("next").percent_encode()}")
+    expect first.int_at("projects.size") == 20
+    expect last.int_at("projects.size") == 1 and not last.body.contains(`"next"`)
+    ids = List.filled_by(20, at => first.text_at("projects.{at}.id"))
+      + [last.text_at("projects.0.id")]
+    expect ids.map(id => "/projects/{id}").sorted() == joined.sorted()
+  })
+}
+
+test "a freelancer's name stays on her work after she deletes her account" with scenarios {
+  with_server(() => {
+    (cleo, fay, project) = set_up_team()
+    first = "{project}/credentials/1"
+    _ = send(fay, project, [(".env", "PW=tulip7")])
+    _ = mark(fay, first, "revoke")
+    _ = dismiss(fay, first, 1)
+    expect fay.delete("/me").status() == 204
+
+    (team, shown) = (cleo.get(project), cleo.get(first))
+    expect team.int_at("team.size") == 1 and team.text_at("team.0.name") == "cleo"
+    expect shown.text_at("status") == "dismissed" and shown.text_at("dismissal.by") == "fay"
+    expect shown.text_at("checklist.steps.2.step") == "revoke"
+    expect shown.text_at("checklist.steps.2.by") == "fay"
   })
 }

@@ -62,6 +62,19 @@ test "a password with punctuation or spaces stays open" with scenarios {
   expect_tracked(path, "{lead}{password}{tail}", password)
 }
 
+test "a password that stopped short is listed whole once it's sent in quotes" with scenarios {
+  with_server(() => {
+    (_, fay, project) = set_up_team()
+    files = [(".env", "PW=blue horse"), ("run.sh", "login blue"), ("b.env", `PW="blue horse"`)]
+    _ = send(fay, project, files[..2])
+    listed = fay.get("{project}/credentials")
+    expect listed.int_at("total") == 1 and listed.int_at("credentials.0.file_count") == 2
+
+    expect send(fay, project, files).int_at("credentials.new") == 1
+    expect [1, 2].map(id => fay.get("{project}/credentials/{id}").int_at("file_count")) == [3, 2]
+  })
+}
+
 test "a hint shows nothing of a short password that stands beside another" with scenarios {
   (path, content, total) = each(
     ("web/login.sh", `curl -d "client_secret=tulip7&password=4821" https://example.com`, 2),

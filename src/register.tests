@@ -134,3 +134,35 @@ test "backdating a deletion clears nobody" with scenarios {
       and shown.text_at("exposed_to.0.contractor") == "Bob"
   })
 }
+
+test "a value that has returned stays returned, though it's revoked and leaves a file"
+    with scenarios {
+  with_server(() => {
+    (_, fay, project) = set_up_team()
+    first = "{project}/credentials/1"
+    both = [("a.env", "PW=tulip7"), ("b.env", "PW=tulip7")]
+    _ = send(fay, project, both)
+    _ = send(fay, project, [])
+    _ = send(fay, project, both)
+    _ = mark(fay, first, "revoke")
+    _ = send(fay, project, both[..1])
+    shown = fay.get(first)
+    expect shown.text_at("status") == "open" and shown.text_at("presence") == "returned"
+    expect shown.json_at("revoked") == "true"
+    expect fay.get("{project}/credentials?presence=leftover").int_at("total") == 0
+  })
+}
+
+test "the list has 50 credentials, or up to 200 if it's asked" with scenarios {
+  with_server(() => {
+    (_, fay, project) = set_up_team()
+    content = List.filled_by(51, i => "PW=tulip{100 + i}").join("\n")
+    _ = send(fay, project, [(".env", content)])
+    listed = fay.get("{project}/credentials")
+    expect listed.int_at("credentials.size") == 50 and listed.int_at("total") == 51
+    expect fay.get("{project}/credentials?limit=200").int_at("credentials.size") == 51
+    for query in ["limit=0", "limit=201", "offset=-1"] {
+      expect fay.get("{project}/credentials?{query}").status() == 400
+    }
+  })
+}

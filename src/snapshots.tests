@@ -55,3 +55,21 @@ test "whatever fails or overlaps, a snapshot is saved whole or not at all" with 
     expect last.int_at("credentials.new") == 2 - saved
   })
 }
+
+test "past copies count toward a project's limit, and a refused snapshot saves nothing"
+    with scenarios {
+  set_time_limit(120s)
+  with_server(() => {
+    (_, fay, project) = set_up_team()
+    _ = send(fay, project, [("a.env", "PW=tulip7\n".repeat(19_999))])
+    refused = send(fay, project, [("b.env", "PW=zebra9\nPW=zebra9")])
+    expect refused.status() == 422 and refused.text_at("error") == "too_many_secrets"
+    expect fay.get("{project}/snapshots").int_at("snapshots.size") == 1
+    listed = fay.get("{project}/credentials")
+    expect listed.int_at("total") == 1 and listed.text_at("credentials.0.presence") == "present"
+
+    accepted = send(fay, project, [("b.env", "PW=zebra9")])
+    expect accepted.status() == 201 and accepted.int_at("number") == 2
+    expect accepted.int_at("credentials.new") == 1
+  })
+}
