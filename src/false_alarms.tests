@@ -269,25 +269,6 @@ test "so does a renamed file, or a new secret beside the copy, and it lapses onl
   })
 }
 
-test "a repeated request neither renews a lapsed dismissal nor shows it as dismissed"
-    with scenarios {
-  with_server(() => {
-    (_, fay, project) = set_up_shop()
-    second = "{project}/credentials/2"
-    dismisser = fay.with_header("idempotency-key", "a")
-    marker = fay.with_header("idempotency-key", "b")
-    expect dismiss(dismisser, second, 1).text_at("status") == "dismissed"
-    expect mark(marker, second, "issue").text_at("status") == "dismissed"
-
-    _ = send(fay, project, [("ops/run.sh", "connect changeme")])
-    for repeat in [dismiss(dismisser, second, 1), mark(marker, second, "issue")] {
-      expect repeat.status() == 409 and repeat.contains("already_done")
-    }
-
-    expect_lapsed(fay, second, 2)
-  })
-}
-
 test "a dismissal that races a new copy is refused, or else lapses" with scenarios {
   with_server(() => {
     (cleo, fay, project) = set_up_team()

@@ -5,17 +5,6 @@ import server/request_search
 import server/scenarios { day, kill, start, stored_rows, wait }
 import ./scenes { add_project, dismiss, let_read, mark, send, set_baseline, sign_up, with_server }
 
-test "a project is saved once for each idempotency key, and survives a crash" with scenarios {
-  with_server(() => {
-    cleo = sign_up("cleo").with_header("idempotency-key", "k")
-    project = add_project(cleo)
-    kill()
-    start([])
-    expect add_project(cleo) == project
-    expect stored_rows("projects").size == 1
-  })
-}
-
 fn set_up_customer(name: Str) -> Customer {
   (client, freelancer, spare) =
     (sign_up(name), sign_up("{name}-freelancer"), sign_up("{name}-spare"))

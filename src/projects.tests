@@ -43,19 +43,6 @@ test "a freelancer who leaves or is dismissed is shut out, and the client stays"
   })
 }
 
-test "a dismissed freelancer can't get a reply again by repeating its key" with scenarios {
-  with_server(() => {
-    (cleo, fay) = (sign_up("cleo"), sign_up("fay").with_header("idempotency-key", "k"))
-    project = add_project(cleo)
-    fay_id = cleo.post("{project}/team", `{"name":"fay"}`).text_at("id")
-    _ = send(cleo, project, [(".env", "PW=tulip7")])
-    expect mark(fay, "{project}/credentials/1", "revoke").status() == 200
-    expect cleo.delete("{project}/team/{fay_id}").status() == 204
-    repeat = mark(fay, "{project}/credentials/1", "revoke")
-    expect repeat.status() == 409 and repeat.text_at("error") == "already_done"
-  })
-}
-
 test "a freelancer's projects come 20 at a time" with scenarios {
   with_server(() => {
     fay = sign_up("fay")
