@@ -6,7 +6,7 @@
 //   is `Redacted`, which only `Secrets.redact` makes. package.stet keeps outside text out of
 //   errors, and leaks.tests tries every route.
 // - A credential is closed while it's in a file or isn't revoked. See the claims in
-//   credential.stet, and those on `save` in snapshots.stet. register.stet gives no repeated
+//   credential.stet, and those on `save` in snapshots.stet. repeats.stet gives no repeated
 //   request a stored `closed`.
 // - Two secrets are taken for one, so that revoking or dismissing one hides the other. That each is
 //   picked out whole is tested in scanning/detect.tests and scanning/private_keys.tests.
@@ -14,7 +14,7 @@
 //   that's run together with other text, scanning/scan.tests.
 // - A credential is shown as dismissed after a new copy has come. See the claims on
 //   `Credential.observe` and `save`. `State.rules` refuses a change that adds a copy under a
-//   dismissal, and register.stet stores no such reply for a repeated request.
+//   dismissal, and repeats.stet stores no such reply for a repeated request.
 // - A change clears someone who could have seen a secret. record.stet proves that none does, and
 //   `State.rules` refuses any that loses a credential's history or a grant, or moves a baseline
 //   back.

@@ -9,6 +9,7 @@ import ./credential { Confirmation, Credential, Presence, Status, Step }
 import ./dismissal { Dismissal, Kind }
 import ./exposure
 import ./grants
+import ./repeats
 import ./snapshots
 import ./state { database }
 import ./vault
@@ -20,8 +21,7 @@ pub fn add_routes(edit router: http.Router<Text>) {
   router.write("PUT /projects/:project/credentials/:id/checklist/:step", mark_step)
   router.write("DELETE /projects/:project/credentials/:id/dismissal", remove_dismissal)
 
-  // A stored hash of the request could give away a secret in its reason, and a stored reply could
-  // say `dismissed` after that has lapsed.
+  // A stored hash of the request could give away a secret in its reason.
   router.with(http.Options { sensitive: true }, group => {
     group.write("PUT /projects/:project/credentials/:id/dismissal", dismiss)
   })
@@ -80,11 +80,6 @@ fn show(caller: SignedIn<Text>, request: Request, project: Str, id: Int) -> Deta
 }
 
 data Mark is Json { done: Bool }
-data Marked is Json { status: Status, presence: Presence }
-
-fn marked(credential: Credential) -> Response {
-  http.json_of(200, Marked { status: credential.status(), presence: credential.presence() })
-}
 
 fn mark_step(
   caller: SignedIn<Text>,
@@ -94,25 +89,15 @@ fn mark_step(
   step: Step,
   mark: Mark,
 ) -> Response {
-  response = database.write(request, caller, (state, tx) => {
+  repeats.write_standing(request, caller, (state, tx) => {
     viewer = access.writer_for(state, tx, project)
     var credential = viewer.open(error.found(state.credentials.get((project, id))))
     member = error.found(tx.members.get(tx.user_id))
     confirmation = credential.checklist.get(step) else Confirmation { by: member.name, at: tx.now }
     credential.mark(step, if mark.done { confirmation } else { none })
     state.credentials.put((project, id), Private(project, credential))
-
-    // A repeat of this request would get the stored reply, even once the credential had reopened.
-    if credential.status() is not :open { tx.mark_response_secret() }
-    marked(credential)
+    credential
   })
-
-  // Data that an earlier version saved may have such a reply.
-  if response.is_repeat and response.bytes() is some(body) and body.contains(`"closed"`) {
-    fail error.conflict("That was done already.", code: "already_done")
-  }
-
-  response
 }
 
 type ReasonText = Text
@@ -128,7 +113,7 @@ fn dismiss(
   new: NewDismissal,
 ) -> Response {
   sealed_reason = vault.seal_reason(project, new.reason)
-  database.write(request, caller, (state, tx) => {
+  repeats.write_standing(request, caller, (state, tx) => {
     viewer = access.writer_for(state, tx, project)
     var credential = viewer.open(error.found(state.credentials.get((project, id))))
     if credential.is_closed() { fail error.conflict("It's closed already.", code: "closed") }
@@ -150,7 +135,7 @@ fn dismiss(
     }
 
     state.credentials.put((project, id), Private(project, credential))
-    marked(credential)
+    credential
   })
 }
 

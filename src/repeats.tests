@@ -1,17 +1,13 @@
 // A request that repeats an idempotency key isn't done again, and never says that an open
 // credential needs no more work.
-import json
-import server/http { Request, Response, SignedIn }
 import server/members
 import server/private_rows { Private }
-import server/saved_state
 import server/scenarios { Reply, kill, start, stored_rows }
 import server/verbs { Verbs }
 import ./access
 import ./credential { Confirmation }
 import ./main
 import ./scenes { add_project, dismiss, mark, send, set_up_team, sign_up, with_server }
-import ./state { database }
 
 fn is_already_done(reply: Reply) -> Bool {
   reply.status() == 409 and reply.text_at("error") == "already_done"
