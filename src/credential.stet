@@ -1,7 +1,7 @@
 // One credential's history and replacement checklist. Its value isn't here, but in `Secrets`.
 import json { Json }
 import time { Date }
-import ./dismissal { Dismissal, covers, has_new_copy }
+import ./dismissal { Dismissal, Kind, covers, has_new_copy }
 import ./scanning/detect { Reason }
 import ./scanning/scan { Copies, Sighting }
 
@@ -87,13 +87,20 @@ pub fn Credential.status(self) -> Status {
   if @is_closed() { :closed } else if @is_set_aside() { :dismissed } else { :open }
 }
 
-// Confirms a step, or with none takes its confirmation back.
+// A coincidence was a real secret, so it needs its revocation.
+pub fn Credential.may_be_dismissed_as(self, kind: Kind) -> Bool {
+  kind is not :coincidence or @checklist.revoke is not none
+}
+
+// Confirms a step, or with none takes its confirmation back. A dismissal that needed it goes too.
 pub fn Credential.mark(edit self, step: Step, take confirmation: Confirmation?) {
-  was_revoked = @checklist.revoke is not none
+  had_grounds = @has_grounds_for_dismissal()
   @checklist.set(step, confirmation)
-  if was_revoked and @checklist.revoke is none and @dismissal?.kind == :coincidence {
-    @dismissal = none
-  }
+  if had_grounds and not @has_grounds_for_dismissal() { @dismissal = none }
+}
+
+fn Credential.has_grounds_for_dismissal(self) -> Bool {
+  @dismissal is some(dismissal) and @may_be_dismissed_as(dismissal.kind)
 }
 
 // A leftover is still in a file, though it's been replaced, revoked or removed from another.

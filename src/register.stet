@@ -121,7 +121,7 @@ fn dismiss(
       fail error.conflict("That isn't the latest snapshot.", code: "not_latest")
     }
 
-    if new.kind is :coincidence and credential.checklist.revoke is none {
+    if not credential.may_be_dismissed_as(new.kind) {
       fail error.conflict("A coincidence has to be confirmed revoked first.", code: "not_revoked")
     }
 
