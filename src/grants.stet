@@ -11,7 +11,7 @@ import ./exposure { Grant }
 import ./paths { Folder }
 import ./state { database, State }
 import ./vault
-import ./views { GrantView }
+import ./views { GrantView, NewId }
 
 pub fn add_routes(edit router: http.Router<Text>) {
   router.write("POST /projects/:project/grants", record)
@@ -28,7 +28,6 @@ type Contractor = Text
   where it.size <= 200 and not it.is_blank(), "must be a name of up to 200 bytes"
 
 data NewGrant is Json { contractor: Contractor, folder: Folder, from: Date, until: Date? }
-data NewId is Json { id: Text }
 
 fn record(caller: SignedIn<Text>, request: Request, project: Str, new: NewGrant) -> Response {
   database.write(request, caller, (state, tx) => {

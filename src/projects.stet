@@ -8,6 +8,7 @@ import ./access
 import ./secrets { Redacted }
 import ./state { database, Project, Role }
 import ./vault
+import ./views { NewId }
 
 pub fn add_routes(edit router: http.Router<Text>) {
   router.write("POST /projects", create)
@@ -20,7 +21,6 @@ pub fn add_routes(edit router: http.Router<Text>) {
 
 type Name = Text where 1 <= it.size <= 200
 data Named is Json { name: Name }
-data NewId is Json { id: Text }
 
 fn create(caller: SignedIn<Text>, request: Request, new: Named) -> Response {
   database.write(request, caller, (state, tx) => {

@@ -85,6 +85,18 @@ pub fn Secrets.redact(self, text: Str) -> Redacted {
   Redacted { text: if @any_in(masked) { mask } else { masked } }
 }
 
+// Puts one mask in place of each stretch of text that values cover, even where they overlap.
+fn Secrets.masked(self, text: Str) -> Text {
+  var out = List<u8>(), hidden_until = 0
+  for at, byte in text.bytes {
+    was_hidden = at < hidden_until
+    for i in @beginning(text.bytes[at..]) { hidden_until = max(hidden_until, at + @values[i].size) }
+    if at >= hidden_until { out.push(byte) } else if not was_hidden { out.extend(mask) }
+  }
+
+  out.into_text() else panic("a value covers whole characters")
+}
+
 const hint_size = 4
 const min_size_for_hint = 20
 
@@ -121,16 +133,4 @@ pub fn Secrets.hint(self, index: Int) -> Redacted {
       "{mask}{whole.last_bytes(hint_size)}"
     }
   )
-}
-
-// Puts one mask in place of each stretch of text that values cover, even where they overlap.
-fn Secrets.masked(self, text: Str) -> Text {
-  var out = List<u8>(), hidden_until = 0
-  for at, byte in text.bytes {
-    was_hidden = at < hidden_until
-    for i in @beginning(text.bytes[at..]) { hidden_until = max(hidden_until, at + @values[i].size) }
-    if at >= hidden_until { out.push(byte) } else if not was_hidden { out.extend(mask) }
-  }
-
-  out.into_text() else panic("a value covers whole characters")
 }

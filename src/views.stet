@@ -1,4 +1,5 @@
-// How credentials and grants are shown. Any text that came from a person or a file is `Redacted`.
+// How credentials, grants and new ids are shown. Any text that came from a person or a file is
+// `Redacted`.
 import format
 import json { Json }
 import time { Date }
@@ -7,6 +8,9 @@ import ./dismissal { Dismissal, Kind, Opened }
 import ./exposure { Assessed, Grant }
 import ./scanning/detect { Reason }
 import ./secrets { Redacted, Secrets }
+
+// The reply to a request that adds a project, a teammate or a grant.
+pub data NewId is Json { id: Text }
 
 pub data GrantView {
   id: Text,
