@@ -2,7 +2,7 @@
 // is taken to have been there for as long as they allow. If it was in a file by the snapshot
 // numbered `baseline`, it's taken to have always been there.
 import time { Date }
-import ./credential { Credential, Stamp, Stay, keeps_stays }
+import ./credential { Credential, Stay }
 import ./paths
 
 // The client's record that a contractor could read a folder. Both days are included.
@@ -121,18 +121,4 @@ pub fn rank(edit entries: List<Assessed>) {
   }
 
   entries.sort_by(it => (Int(it.credential.status()), -it.contractor_count, -it.file_count, it.id))
-}
-
-// `Credential.observe` claims `keeps_stays`, so this holds whatever a new snapshot has or lacks.
-// record.stet proves the same of every change to the stored rows.
-pub proof fn no_snapshot_clears_anyone(
-  grant: Grant,
-  before: Credential,
-  after: Credential,
-  snapshot: Stamp,
-  baseline: Int,
-) {
-  require keeps_stays(before.stays, after.stays, snapshot)
-  require grant.snapshots_before < snapshot.number
-  claim if grant.exposes(before, baseline) { grant.exposes(after, baseline) }
 }

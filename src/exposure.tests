@@ -1,3 +1,4 @@
+import ./credential { Stamp }
 import ./scanning/scan { Sighting }
 
 fn day(number: Int) -> Date { time.date(Moment.epoch() + 24h * number) }
