@@ -8,7 +8,8 @@ import ./connection
 import ./marks
 import ./names
 import ./place { Place }
-import ./syntax { Span, blanks, name_bytes, skip_spaces }
+import ./readers
+import ./spans { Span, blanks, name_bytes, skip_spaces }
 
 const word_bytes = ascii_set_where(c => c is 'a'..='z' | 'A'..='Z' | '0'..='9' | '!')
 
@@ -30,15 +31,15 @@ pub fn value(line: [u8], name: Span, at: Int, here: Place) -> Span? {
   }
 
   if here.is_code() or (not is_tight and line.get(at) is some('#' | ';')) { return none }
-  if syntax.begins_line(line, name) { return on_own_line(line, name, at, here) }
+  if place.begins_line(line, name) { return on_own_line(line, name, at, here) }
   among_others(line, name, at, here)
 }
 
 fn in_query(line: [u8], at: Int) -> Span {
-  syntax.unquoted(
+  readers.unquoted(
     line,
     at,
-    syntax.delimiters,
+    readers.delimiters,
     end => line[end] == '&' or marks.ends_argument(line[end..]),
   )
 }
@@ -65,13 +66,13 @@ fn on_own_line(line: [u8], name: Span, at: Int, here: Place) -> Span? {
     end += 1
   }
 
-  found = try syntax.rest_of_line(line[..end], at)
+  found = try readers.rest_of_line(line[..end], at)
   if not is_tight or is_option or here.format is :shell { return found }
   if is_word { return with_more_words(line, found, here) }
 
   // In a property, #42 is no comment.
   if line[found.end..end] is not [' ', '#', '0'..='9', ..] { return found }
-  Span { ..found, end: (try syntax.rest_of_line(line[..end], found.end + 1)).end }
+  Span { ..found, end: (try readers.rest_of_line(line[..end], found.end + 1)).end }
 }
 
 // A file of properties may also hold a command's options, or quote a command in a comment.
@@ -85,20 +86,20 @@ fn is_property(line: [u8], name: Span, here: Place) -> Bool {
 fn among_others(line: [u8], name: Span, at: Int, here: Place) -> Span? {
   lead = line[..name.start]
   if lists_variables(lead) and not here.is_in_string() {
-    variable = syntax.unquoted(line, at, blanks, end => marks.begins_field(line[end..]))
-    return syntax.rest_of_line(line[..variable.end], at)
+    variable = readers.unquoted(line, at, blanks, end => marks.begins_field(line[end..]))
+    return readers.rest_of_line(line[..variable.end], at)
   }
 
   // In a list of a=b, any comma ends an item. In YAML's {a: b}, one that does has a space after it.
   is_item = lead.trim_end() is [.., ',' | '(' | '[' | '{']
   is_yaml = is_item and here.is_in_brackets() and line[name.end..].starts_with(": ")
-  found = syntax.unquoted(line, at, syntax.delimiters, end => {
+  found = readers.unquoted(line, at, readers.delimiters, end => {
     marks.ends_argument(line[end..]) or (is_item and not is_yaml and line[end] == ',')
   })
 
   // A call takes in its argument, or every call of that function would be one value.
   is_call = found.text(line).ends_with("(") and line.get(found.end) != here.quote
-  if is_call and syntax.quoted(line, found.end) is some(argument) {
+  if is_call and spans.quoted(line, found.end) is some(argument) {
     return Span { ..found, end: argument.end + 1 }
   }
 
@@ -120,8 +121,8 @@ fn in_string(line: [u8], name: Span, at: Int, here: Place) -> Span {
 
 // One word, which keeps any mark that nothing else is seen to follow.
 pub fn word(line: [u8], name: Span, at: Int, here: Place) -> Span {
-  syntax.unquoted(line, at, blanks, end => {
-    syntax.is_semicolon(line, end)
+  readers.unquoted(line, at, blanks, end => {
+    marks.is_semicolon(line, end)
       or marks.closes_string(line[end..], here)
       or marks.closes_item(line[end..], here)
       or marks.begins_secret(line[end..])

@@ -3,7 +3,8 @@
 import ./marks
 import ./names
 import ./place { Place }
-import ./syntax { Span, blanks, skip_spaces }
+import ./readers
+import ./spans { Span, blanks, skip_spaces }
 
 const setting_marks = ascii_set(";=\"")
 const brace_ends = ascii_set(`{}"`)
@@ -17,8 +18,8 @@ pub fn value(line: [u8], name: Span, at: Int, here: Place) -> Span? {
   if not is_in_one(line, name, at, here) { return none }
   if in_braces(line, at, here) is some(inside) { return inside }
   is_query = line[..name.start].ends_with("&amp;")
-  whole = syntax.unquoted(line, at, "\r", end => {
-    syntax.is_semicolon(line, end)
+  whole = readers.unquoted(line, at, "\r", end => {
+    marks.is_semicolon(line, end)
       or marks.closes_string(line[end..], here)
       or (line[end] == '<' and (line.get(end + 1) == '/' or not here.is_in_string()))
       or (is_query and line[end..].starts_with("&amp;"))
@@ -62,11 +63,11 @@ fn is_in_one(line: [u8], name: Span, at: Int, here: Place) -> Bool {
 
   // It may also be the first of the settings.
   if line[at - 1] != '=' or here.is_expression() { return false }
-  end = syntax.up_to(line, at, setting_marks).end
+  end = spans.up_to(line, at, setting_marks).end
   marks.begins_setting(line[end..])
-    and syntax.is_semicolon(line, end)
+    and marks.is_semicolon(line, end)
     and (here.is_in_string() or not line[at..end].contains(" #"))
-    and (is_usual_name or has_usual_key(line[end..=syntax.up_to(line, end, "=").end]))
+    and (is_usual_name or has_usual_key(line[end..=spans.up_to(line, end, "=").end]))
 }
 
 pub fn follows_setting(lead: [u8]) -> Bool {
@@ -93,14 +94,14 @@ fn is_setting(text: [u8]) -> Bool {
 fn in_braces(line: [u8], at: Int, here: Place) -> Span? {
   if line.get(at) != '{' { return none }
   if here.is_template { return Span { start: at, end: at } }
-  inside = syntax.up_to(line, at + 1, brace_ends)
+  inside = spans.up_to(line, at + 1, brace_ends)
   (text, rest) = (inside.text(line), try line[inside.end..].strip_prefix("\}"))
   if text.skip(0, marks.spaced_name_bytes) == text.size and names.is_secret_name(text) {
     return none
   }
 
   is_all = rest is [] | [';' | ' ' | '\r' | '\\' | '<', ..]
-    or rest.starts_with(syntax.xml_quote)
+    or rest.starts_with(readers.xml_quote)
     or marks.closes_string(rest, here)
     or marks.closes_item(rest, here)
   if is_all { inside } else { none }
@@ -108,9 +109,9 @@ fn in_braces(line: [u8], at: Int, here: Place) -> Span? {
 
 // A value that nothing closes ends where the text around its connection string goes on.
 fn before_other_text(line: [u8], at: Int, here: Place) -> Span {
-  syntax.unquoted(line, at, "\r", end => {
+  readers.unquoted(line, at, "\r", end => {
     marks.begins_other_text(line[end..], here)
-      or (blanks.has(line[end]) and syntax.begins_comment(line[end + 1..]))
+      or (blanks.has(line[end]) and marks.begins_comment(line[end + 1..]))
   })
 }
 

@@ -3,7 +3,9 @@ import ../secrets { min_size }
 import ./marks
 import ./names
 import ./place { Format, Place }
-import ./syntax { Span, name_bytes }
+import ./readers
+import ./spans { Span, name_bytes }
+import ./syntax
 import ./wrappers
 
 const keywords: List<Text> = [
@@ -62,24 +64,24 @@ fn Hints.of(line: [u8]) -> Hints {
 }
 
 fn secret_after(line: [u8], word: Span, hints: Hints, here: Place) -> Span? {
-  (text, before, next) = (word.text(line), line[..word.start], syntax.skip_spaces(line, word.end))
+  (text, before, next) = (word.text(line), line[..word.start], spans.skip_spaces(line, word.end))
   if line[word.end..].starts_with("://") { return url_password(line, word.end + 3) }
-  if hints.has_mysql and text.starts_with("-p") { return syntax.argument(line, word.start + 2) }
+  if hints.has_mysql and text.starts_with("-p") { return readers.argument(line, word.start + 2) }
   if hints.has_login and text == "-p" and not before.ends_with("ssh ") {
-    return syntax.argument(line, next)
+    return readers.argument(line, next)
   }
 
-  if hints.has_redis and text == "-a" { return syntax.argument(line, next) }
+  if hints.has_redis and text == "-a" { return readers.argument(line, next) }
   if hints.has_curl and (text == "-u" or text == "--user") {
-    return after_colon(line, try syntax.argument(line, next))
+    return after_colon(line, try readers.argument(line, next))
   }
 
   if hints.has_authorization and next > word.end and (text == "Bearer" or text == "Basic") {
-    return syntax.argument(line, next)
+    return readers.argument(line, next)
   }
 
   if text.equals_no_case_ascii("by") and before.last_items(11).equals_no_case_ascii("identified ") {
-    return syntax.quoted(line, next)
+    return spans.quoted(line, next)
   }
 
   if not names.is_secret_name(text) { return none }
@@ -107,7 +109,7 @@ fn url_password(line: [u8], start: Int) -> Span? {
     }
   }
 
-  after_colon(line, syntax.trimmed(line, Span { start, end: try login_end }))
+  after_colon(line, spans.trimmed(line, Span { start, end: try login_end }))
 }
 
 fn after_colon(line: [u8], login: Span) -> Span? {

@@ -468,7 +468,7 @@ test "a space after a connection string's semicolon makes no difference, in any 
   path = each("settings", "app.properties", "run.sh", "Db.cs")
   secret = each("Password=VALUE", "password=VALUE", "PWD=VALUE", `Pwd={VALUE}`)
   hosts = if path == "Db.cs" {
-    connection_hosts.filter(host => host.find_in(syntax.quotes) is not none and not host.has('#'))
+    connection_hosts.filter(host => host.find_in(spans.quotes) is not none and not host.has('#'))
   } else {
     connection_hosts.filter(host => not host.starts_with("run "))  // An argument has no spaces.
   }

@@ -5,7 +5,9 @@
 // every other word is left out.
 import ../secrets { mask }
 import ./names
-import ./syntax { Span }
+import ./place
+import ./readers
+import ./spans { Span }
 
 const reach = 60  // How many bytes to show on each side.
 const omission = "…"
@@ -44,12 +46,12 @@ pub fn around(content: [u8], is_secret: [Bool], secret: Span) -> Text {
 fn is_name(lead: [u8], word: Span, has_line_start: Bool) -> Bool {
   text = word.text(lead)
   if text.skip(0, plain_name_bytes) < text.size { return false }
-  is_quoted = syntax.is_quote_at(lead, word.start - 1) and syntax.is_quote_at(lead, word.end)
+  is_quoted = spans.is_quote_at(lead, word.start - 1) and spans.is_quote_at(lead, word.end)
   name = if is_quoted { Span { start: word.start - 1, end: word.end + 1 } } else { word }
   before = lead[..name.start].trim_end().last()
   after = lead[name.end..].trim_start()
   is_assigned = after is ['=' | ':', ..] and not after.starts_with("==")
-  if is_assigned and has_line_start and syntax.begins_line(lead, name) { return true }
+  if is_assigned and has_line_start and place.begins_line(lead, name) { return true }
 
   // A password such as "mysecret" looks like a name, so how it's written has to say that it's one.
   is_written_as_name = if is_assigned {
@@ -60,6 +62,6 @@ fn is_name(lead: [u8], word: Span, has_line_start: Bool) -> Bool {
 
   is_written_as_name
     and names.is_secret_name(text)
-    and lead[word.end..].replace(syntax.cdata_start, "")
+    and lead[word.end..].replace(readers.cdata_start, "")
       .all(byte => punctuation.has(byte) or byte == '-')
 }

@@ -3,7 +3,7 @@
 // These are asked at each byte of a value, so none may look further ahead than the next name.
 import ./names
 import ./place { Place }
-import ./syntax { blanks, name_bytes }
+import ./spans { blanks, name_bytes }
 
 pub const spaced_name_bytes = ascii_set_where(c => c is 'a'..='z' | 'A'..='Z' | '_' | '.' | ' ')
 
@@ -12,6 +12,13 @@ const field_name_bytes =
 
 const command_bytes =
   ascii_set_where(c => c is 'a'..='z' | 'A'..='Z' | '0'..='9' | '_' | '.' | '-' | '/' | '$')
+
+// The one in &amp; doesn't count.
+pub fn is_semicolon(line: [u8], at: Int) -> Bool {
+  line[at] == ';' and not line[..at].ends_with("&amp")
+}
+
+pub fn begins_comment(rest: [u8]) -> Bool { rest is ['#' | ';', ..] | ['/', '/', ..] }
 
 pub fn begins_other_text(rest: [u8], here: Place) -> Bool {
   begins_setting(rest) or begins_secret(rest) or closes_item(rest, here)
@@ -52,7 +59,7 @@ pub fn begins_command(rest: [u8], here: Place) -> Bool {
   if here.format is :shell and rest is [_, 'a'..='z' | '/' | '$', ..] { return true }
   word_end = rest.skip(1, command_bytes)
   next = rest.skip(word_end, blanks)
-  word_end < next < rest.size and not syntax.begins_comment(rest[next..])
+  word_end < next < rest.size and not begins_comment(rest[next..])
 }
 
 // A comma or an ampersand ends an argument, though not in Shop,2023 or Smith&Sons.

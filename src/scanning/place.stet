@@ -1,4 +1,5 @@
 // What a name stands in, which helps to tell where its value ends.
+import ./spans { Span }
 
 // A file of properties has a setting on each line, and no commands.
 pub type Format = code | shell | properties | other
@@ -58,4 +59,16 @@ pub fn Place.move_to(edit self, line: [u8], later: Int) {
 // One letter before a quote is a string's prefix, as in f'…'.
 fn is_apostrophe(text: [u8]) -> Bool {
   text is [.., first, second, '\''] and first.is_letter() and second.is_letter()
+}
+
+// What may come before a setting that has a line to itself, even one that's commented out.
+const margin = ascii_set(" \t#;/-")
+
+// This looks backward from the name, so that a long line isn't read again for each name in it.
+pub fn begins_line(line: [u8], name: Span) -> Bool {
+  lead = line[..name.start].trim_end()
+  ["", "export", "set", "env", "arg"].any(word => {
+    lead.last_items(word.size).equals_no_case_ascii(word)
+      and lead[..lead.size - word.size].find_last_where(byte => not margin.has(byte)) is none
+  })
 }

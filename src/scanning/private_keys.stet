@@ -2,8 +2,7 @@
 // or quoted.
 import codec
 import ../secrets { min_size }
-import ./randomness { runs_of }
-import ./syntax { Span }
+import ./spans { Span, runs_of }
 
 const base64_bytes = ascii_set_where(c => c is 'a'..='z' | 'A'..='Z' | '0'..='9' | '+' | '/' | '=')
 const min_line_size = 32

@@ -1,6 +1,6 @@
 // Finds the words in a line that look as if a machine drew them at random.
 import ./names
-import ./syntax { Span, name_bytes }
+import ./spans { Span, name_bytes, runs_of }
 
 const min_size = 20
 const min_hex_size = 32
@@ -74,18 +74,6 @@ fn random_parts(token: [u8]) -> List<Span> {
   is_path = token.split('/').any(part => part.size >= 3 and part.all(byte => byte is 'a'..='z'))
   if (is_path and segments.size == 1) or not is_whole_secret(token) { return segments }
   [Span { start: 0, end: token.size }]
-}
-
-// Each unbroken run of `bytes` that has at least `shortest` of them.
-pub fn runs_of(text: [u8], bytes: AsciiSet, shortest: Int) -> List<Span> {
-  var runs = List<Span>(), start = 0
-  while start < text.size {
-    end = text.skip(start, bytes)
-    if end - start >= shortest { runs.push(Span { start, end }) }
-    start = end + 1
-  }
-
-  runs
 }
 
 // Takes in base64's final = signs, and leaves out a sentence's full stop.

@@ -9,7 +9,7 @@ import ../secrets { Secrets }
 import ./copy_rule { holds_copy, is_copy_at }
 import ./detect { Finding, Reason }
 import ./excerpt
-import ./syntax { Span }
+import ./spans { Span }
 
 const max_values = 5_000
 const max_value_bytes = 1 << 20  // for all of a project's values together

@@ -1,7 +1,7 @@
 // Finds the secret in `Bearer …` or `PASSWORD('…')`, which wrap every secret alike.
 import ./bare
 import ./place { Place }
-import ./syntax { Span, name_bytes, skip_spaces }
+import ./spans { Span, name_bytes, skip_spaces }
 
 // Other functions' arguments mostly say where a secret is kept, as in env('DB_PASSWORD').
 const sql_functions: List<Text> = [
@@ -20,8 +20,8 @@ pub fn call_argument(line: [u8], start: Int) -> Span? {
     bracket = skip_spaces(line, at + function.size)
     if line.get(bracket) != '(' { return none }
     at = skip_spaces(line, bracket + 1)
-    if syntax.is_quote_at(line, at) { return syntax.quoted(line, at) }
-    if line[at..] is ['\\', '"' | '\'', ..] { return syntax.up_to(line, at + 2, "\\") }
+    if spans.is_quote_at(line, at) { return spans.quoted(line, at) }
+    if line[at..] is ['\\', '"' | '\'', ..] { return spans.up_to(line, at + 2, "\\") }
   }
 
   none
@@ -50,5 +50,5 @@ pub fn token_in(line: [u8], name: Span, value: Span, here: Place) -> Span {
     return without_scheme(line, name.text(line), value)
   }
 
-  syntax.quoted(line, next) else bare.word(line, name, next, here)
+  spans.quoted(line, next) else bare.word(line, name, next, here)
 }
