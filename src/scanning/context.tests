@@ -1,5 +1,5 @@
-fn values_in(line: Str, is_code: Bool = false) -> List<Text> {
-  secrets_in(line, if is_code { :code } else { :other }).map(span => span.text(line).utf8_lossy())
+fn values_in(line: Str, format: Format = :other) -> List<Text> {
+  secrets_in(line, format).map(span => span.text(line).utf8_lossy())
 }
 
 test "a weak password is found by where it stands" {
@@ -22,7 +22,7 @@ test "a weak password is found by where it stands" {
 expect values_in(`{"password":"tulip7","user":"app","token":"daisy8"}`) == ["tulip7", "daisy8"]
 expect values_in("password: tulip7, token: daisy8") == ["tulip7", "daisy8"]
 expect values_in("TOKEN=tulip7&PW2=daisy8") == ["tulip7", "daisy8"]
-expect values_in("password = os.getenv('DB_PASSWORD', 'tulip7')", is_code: true) == ["tulip7"]
+expect values_in("password = os.getenv('DB_PASSWORD', 'tulip7')", :code) == ["tulip7"]
 expect values_in(`- "POSTGRES_PASSWORD=pg&pw,1"`) == ["pg&pw,1"]
 expect values_in("User Id=sa;Password=two words;") == ["two words"]
 expect values_in(`echo "Password: " ; read typed; echo "done"`).is_empty()
@@ -30,7 +30,7 @@ expect values_in("ftp://ann@example.com:[REDACTED]@example.com/a@b") == ["p@ss:wo
 expect values_in("password: Basic Instinct") == ["Basic Instinct"]
 expect values_in("secret: Bearer of bad news") == ["Bearer of bad news"]
 expect values_in(each(`TOKEN=Bearer ${API_TOKEN}`, `token: "Bearer {{ key }}"`)).is_empty()
-expect values_in("Form::password('secret')", is_code: true).is_empty()
+expect values_in("Form::password('secret')", :code).is_empty()
 expect values_in("UPDATE user SET pw=scramble('tulip7')") == ["scramble('tulip7'"]
 expect values_in("PASSWORD=$ecret99") == ["$ecret99"]
 expect values_in("PASSWORD='$ecret'") == ["$ecret"]

@@ -32,7 +32,7 @@ pub fn findings_in(path: Str, content: [u8]) -> List<Finding> {
   spans.each_line(content, place => {
     line = place.text(content)
     var named = context.secrets_in(line, format)
-    if next_line.value_in(line, previous.text(content), format is :code) is some(span)
+    if next_line.value_in(line, previous.text(content), format) is some(span)
         and not context.is_placeholder(line, span) {
       named.push(span)
     }

@@ -1,12 +1,13 @@
 // Finds a secret whose name is on the line above it.
 import ./marks
 import ./names
+import ./place { Format }
 import ./readers
 import ./spans { Span, name_bytes, skip_spaces, trimmed }
 import ./wrappers
 
-pub fn value_in(line: [u8], previous: [u8], is_code: Bool) -> Span? {
-  value = continued_value(line, previous) else indented_value(line, previous, is_code)
+pub fn value_in(line: [u8], previous: [u8], format: Format) -> Span? {
+  value = continued_value(line, previous) else indented_value(line, previous, format)
   wrappers.without_scheme(line, previous, try value)
 }
 
@@ -29,7 +30,7 @@ fn continued_value(line: [u8], previous: [u8]) -> Span? {
 }
 
 // The value below `password:`, `password =` or `<password>`, if each has its line to itself.
-fn indented_value(line: [u8], previous: [u8], is_code: Bool) -> Span? {
+fn indented_value(line: [u8], previous: [u8], format: Format) -> Span? {
   if indentation(line) <= indentation(previous) { return none }
   start = skip_spaces(line, 0)
   above = text_from(previous, 0)
@@ -41,7 +42,7 @@ fn indented_value(line: [u8], previous: [u8], is_code: Bool) -> Span? {
   }
 
   // In source code, a value without quotes is an expression.
-  is_expression = is_code and not spans.is_quote_at(line, start)
+  is_expression = format is :code and not spans.is_quote_at(line, start)
   if opens_setting(above) and not is_expression { lone_value(line, start) } else { none }
 }
 

@@ -1,8 +1,10 @@
+import ./place { Format }
+
 // The value that the line gives to the name "pw" or "--pw".
-fn value_in(line: Str, is_code: Bool = false) -> Text? {
+fn value_in(line: Str, format: Format = :other) -> Text? {
   name = if line.contains("--pw") { "--pw" } else { "pw" }
   start = line.find_bytes(name) else panic("the line has no such name")
-  var here = Place { format: if is_code { :code } else { :other } }
+  var here = Place { format }
   here.move_to(line, start)
   span = try value_of(line, Span { start, end: start + name.size }, here)
   span.text(line).utf8_lossy()
@@ -57,10 +59,10 @@ test "a sentence or a prompt has no value" {
 }
 
 test "in code, only a string is a value" {
-  expect value_in("pw = settings.secret", is_code: true) is none
-  expect value_in("connect(pw=secret)", is_code: true) is none
+  expect value_in("pw = settings.secret", :code) is none
+  expect value_in("connect(pw=secret)", :code) is none
   expect value_in(
     each(`pw = "tulip7"`, `pw: str = "tulip7"`, `pw = b"tulip7"`, `open("host=db;pw=tulip7")`),
-    is_code: true,
+    :code,
   ) == "tulip7"
 }
