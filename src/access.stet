@@ -44,7 +44,7 @@ pub fn Viewer.require_client(self) {
   }
 }
 
-// The client may dismiss any freelancer, and a freelancer may leave.
+// The client may remove any freelancer, and a freelancer may leave.
 pub fn Viewer.permit_removal(self, member: Str) {
   if member != @member { @require_client() }
 }

@@ -27,8 +27,8 @@ test "only the client picks the team or deletes the project" with scenarios {
   })
 }
 
-test "a freelancer who leaves or is dismissed is shut out, and the client stays" with scenarios {
-  is_dismissed = each(true, false)
+test "a freelancer who leaves or is removed is shut out, and the client stays" with scenarios {
+  is_removed = each(true, false)
   with_server(() => {
     (cleo, fay) = (sign_up("cleo"), sign_up("fay"))
     project = add_project(cleo)
@@ -37,7 +37,7 @@ test "a freelancer who leaves or is dismissed is shut out, and the client stays"
     expect fay.delete("{project}/team/{cleo_id}").status() == 403
     expect cleo.delete("{project}/team/{cleo_id}").status() == 409
 
-    remover = if is_dismissed { cleo } else { fay }
+    remover = if is_removed { cleo } else { fay }
     expect remover.delete("{project}/team/{fay_id}").status() == 204
     expect fay.get(project).status() == 404
   })

@@ -41,12 +41,13 @@ spec fn keeps_credentials(before: State, after: State) -> Bool {
   every key: (Text, Int) {
     if before.credential(key) is some(earlier) and after.projects.row(key.0) is not none {
       after.credential(key) is some(later)
-        and keeps_stays(earlier, later, before.snapshots.count_in(:under(key.0)))
+        and keeps_past(earlier, later, before.snapshots.count_in(:under(key.0)))
     }
   }
 }
 
-spec fn keeps_stays(earlier: Credential, later: Credential, earlier_snapshots: Int) -> Bool {
+// Every stay is still on record, and its end is the same, or in a snapshot that's new.
+spec fn keeps_past(earlier: Credential, later: Credential, earlier_snapshots: Int) -> Bool {
   earlier.stays.size <= later.stays.size and every at, stay in earlier.stays {
     later.stays[at].path == stay.path
       and later.stays[at].absent_before == stay.absent_before

@@ -24,7 +24,7 @@ test "a project is saved once for each idempotency key, and survives a crash" wi
   })
 }
 
-test "a dismissed freelancer can't get a reply again by repeating its key" with scenarios {
+test "a removed freelancer can't get a reply again by repeating its key" with scenarios {
   with_server(() => {
     (cleo, fay) = (sign_up("cleo"), sign_up("fay").with_header("idempotency-key", "k"))
     project = add_project(cleo)

@@ -11,7 +11,7 @@ import ./place { Place }
 import ./readers
 import ./spans { Span, blanks, name_bytes, skip_spaces }
 
-const word_bytes = ascii_set_where(c => c is 'a'..='z' | 'A'..='Z' | '0'..='9' | '!')
+const later_word_bytes = ascii_set_where(c => c is 'a'..='z' | 'A'..='Z' | '0'..='9' | '!')
 
 // What ends the value in --name=value, if that begins its line.
 const option_delimiters = ascii_set(" \t\r|>")
@@ -161,7 +161,7 @@ fn with_more_words(line: [u8], first: Span, here: Place) -> Span {
   if not marks.continues_word(first.text(line)) { return first }
   var end = first.end
   while line.get(end) == ' ' and marks.continues_password(line[end + 1..]) {
-    end = line.skip(end + 1, word_bytes)
+    end = line.skip(end + 1, later_word_bytes)
   }
 
   rest = line[skip_spaces(line, end)..]

@@ -14,7 +14,7 @@ const keywords: List<Text> = [
 
 const template_marks: List<Text> = [`${`, `$(`, `{{`, `#{`, `<%`, `%(`, `%env(`, "!vault"]
 const variable_bytes = ascii_set_where(c => c is 'A'..='Z' | '0'..='9' | '_')
-const word_bytes = ascii_set_where(c => c is 'a'..='z' | 'A'..='Z' | '_')
+const letter_name_bytes = ascii_set_where(c => c is 'a'..='z' | 'A'..='Z' | '_')
 const filler = ascii_set("xX*.- ")
 const authority_ends = ascii_set(" \t\r\"'`<>")
 
@@ -130,11 +130,11 @@ pub fn is_placeholder(line: [u8], span: Span) -> Bool {
       start => value.starts_with(start)
     )
     or ["<>", "%%"].any(pair => value.first() == pair[0] and value.last() == pair[1])
-    or (not is_literal and is_variable(value))
+    or (not is_literal and is_variable_reference(value))
 }
 
 // $DB_PASS2 and $dbPass are variables, but $ecret99 is more likely a password.
-fn is_variable(value: [u8]) -> Bool {
+fn is_variable_reference(value: [u8]) -> Bool {
   value.starts_with("$")
-    and max(value.skip(1, variable_bytes), value.skip(1, word_bytes)) == value.size
+    and max(value.skip(1, variable_bytes), value.skip(1, letter_name_bytes)) == value.size
 }

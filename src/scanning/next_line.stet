@@ -48,15 +48,15 @@ fn indented_value(line: [u8], previous: [u8], format: Format) -> Span? {
 
 fn opens_element(text: [u8]) -> Bool {
   tag = text.strip_suffix(readers.cdata_start) else text
-  tag is ['<', .., '>'] and is_secret_name(tag[1..tag.size - 1])
+  tag is ['<', .., '>'] and is_lone_secret_name(tag[1..tag.size - 1])
 }
 
 fn opens_setting(text: [u8]) -> Bool {
   text is [.., ':' | '=']
-    and is_secret_name(text[..text.size - 1].trim_end().trim_chars(spans.quotes))
+    and is_lone_secret_name(text[..text.size - 1].trim_end().trim_chars(spans.quotes))
 }
 
-fn is_secret_name(text: [u8]) -> Bool {
+fn is_lone_secret_name(text: [u8]) -> Bool {
   text.skip(0, name_bytes) == text.size and names.is_secret_name(text)
 }
 
@@ -72,14 +72,14 @@ fn lone_value(line: [u8], at: Int) -> Span? {
     rest.is_empty() or marks.begins_comment(rest)
   } else {
     word = value.text(line)
-    not is_setting(word) and every i in 0..word.size { skip_spaces(word, i) == i }
+    not is_another_setting(word) and every i in 0..word.size { skip_spaces(word, i) == i }
   }
 
   if is_alone { value } else { none }
 }
 
 // As in `rules:` or `min=8`, but not base64 that ends in ==.
-fn is_setting(word: [u8]) -> Bool {
+fn is_another_setting(word: [u8]) -> Bool {
   after_name = word[word.skip(0, name_bytes)..]
   word.ends_with(":") or (after_name is [':' | '=', ..] and after_name != "==")
 }
