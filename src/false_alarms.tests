@@ -1,9 +1,9 @@
-// Teammates set false alarms aside.
+// Teammates set false alarms aside. Every read here goes through `look`, so none shows a value.
 import tasks
 import server/scenarios {
-  Reply, TestClient, checkpoint, count_writes_containing, kill, start, stored_rows,
+  TestClient, checkpoint, count_writes_containing, kill, start, stored_rows,
 }
-import ./scenes { dismiss, let_read, mark, send, set_up_team, sign_up, with_server }
+import ./scenes { dismiss, let_read, look, mark, ranking, send, set_up_team, sign_up, with_server }
 
 const web_env = ("web/.env", "DB_PASSWORD=tulip7")
 
@@ -28,24 +28,13 @@ fn set_up_shop() -> (TestClient, TestClient, Text) {
   (cleo, fay, project)
 }
 
-// Every read in this file goes through here, so none shows one of the shop's values.
-fn look(member: TestClient, path: Str) -> Reply {
-  reply = member.get(path)
-  for value in ["postgres", "changeme", "tulip7"] { expect not reply.contains(value) }
-  reply
-}
-
-fn ranking(member: TestClient, project: Str, status: Str = "") -> List<Int> {
-  listed = look(member, "{project}/credentials?status={status}")
-  List.filled_by(listed.int_at("total"), at => listed.int_at("credentials.{at}.id"))
-}
-
 test "a dismissed credential is listed after the open ones, even after a restart" with scenarios {
   with_server(() => {
     (cleo, _, project) = set_up_shop()
     for _ in 0..2 {
-      expect ranking(cleo, project) == [1, 3, 2]
-      expect ranking(cleo, project, "open") == [1, 3] and ranking(cleo, project, "dismissed") == [2]
+      expect ranking(cleo, project) == [1, 3, 2] and ranking(cleo, project, "?status=") == [1, 3, 2]
+      expect ranking(cleo, project, "?status=open") == [1, 3]
+        and ranking(cleo, project, "?status=dismissed") == [2]
       shown = look(cleo, "{project}/credentials/2")
       expect shown.text_at("dismissal.at").starts_with("2027-03-01T09:")
       expect shown.json_at("dismissal").replace(shown.text_at("dismissal.at"), "")
@@ -73,7 +62,7 @@ test "a refused dismissal changes nothing" with scenarios {
       expect dismiss(fay, "{project}/credentials/{id}", 1, "coincidence").status() == 409
     }
 
-    expect stored_rows("credentials") == saved and ranking(fay, project, "open") == [1, 3]
+    expect stored_rows("credentials") == saved and ranking(fay, project, "?status=open") == [1, 3]
     expect dismiss(fay, third, 1, reason: "a".repeat(200)).status() == 200
   })
 }
@@ -145,7 +134,8 @@ test "a reason is masked for a value that's only recognized later" with scenario
     _ = send(fay, project, [sample])
     _ = dismiss(fay, first, 1, reason: "not zebra9")
     _ = send(fay, project, [sample, ("b.env", "DB_PASSWORD=zebra9")])
-    expect ranking(fay, project, "dismissed") == [1] and ranking(fay, project, "open") == [2]
+    expect ranking(fay, project, "?status=dismissed") == [1]
+      and ranking(fay, project, "?status=open") == [2]
     expect look(fay, first).text_at("dismissal.reason") == "not ***"
     expect count_writes_containing("zebra9") == 0
   })
@@ -184,7 +174,6 @@ fn expect_lapsed(member: TestClient, credential: Str, snapshot: Int) {
 
 test "a changed excerpt, a new file and a returning value each lapse a dismissal" with scenarios {
   with_server(() => {
-    since = checkpoint()
     (_, fay, project) = set_up_shop()
     (first, second) = ("{project}/credentials/1", "{project}/credentials/2")
     _ = send(fay, project, second_files)
@@ -212,7 +201,8 @@ test "a changed excerpt, a new file and a returning value each lapse a dismissal
       expect look(fay, credential).text_at("presence") == "absent"
     }
 
-    expect ranking(fay, project, "closed") == [1] and ranking(fay, project, "dismissed") == [2]
+    expect ranking(fay, project, "?status=closed") == [1]
+      and ranking(fay, project, "?status=dismissed") == [2]
     expect ranking(fay, project) == [3, 2, 1]
     expect dismiss(fay, first, 5, "coincidence").status() == 409
 

@@ -1,6 +1,6 @@
 // A short password that a script runs together with an option or an escape is still a copy.
 import server/scenarios { TestClient }
-import ./scenes { let_read, mark, send, set_up_team, with_server }
+import ./scenes { let_read, mark, send, set_up_team, standing, with_server }
 
 // Returns a freelancer, and the path of a project whose one password she has confirmed revoked.
 fn set_up_revoked(password: Str) -> (TestClient, Text) {
@@ -10,12 +10,6 @@ fn set_up_revoked(password: Str) -> (TestClient, Text) {
   expect fay.get("{project}/credentials/1").json_at("revoked") == "true"
   expect not found.contains(password) and not revoked.contains(password)
   (fay, project)
-}
-
-// The status and presence of the project's first credential.
-fn standing(member: TestClient, project: Str) -> (Text, Text) {
-  shown = member.get("{project}/credentials/1")
-  (shown.text_at("status"), shown.text_at("presence"))
 }
 
 test "a revoked password stays open while a script holds it" with scenarios {

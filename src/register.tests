@@ -1,6 +1,6 @@
 import tasks
-import server/scenarios { TestClient }
-import ./scenes { let_read, mark, send, set_up_team, with_server }
+import server/scenarios
+import ./scenes { let_read, mark, ranking, send, set_up_team, with_server }
 
 test "a credential shows where its copies are and were" with scenarios {
   with_server(() => {
@@ -80,11 +80,6 @@ test "steps that are confirmed during a snapshot are all kept" with scenarios {
     shown = fay.get(first)
     expect shown.text_at("status") == "closed" and shown.text_at("checklist.steps.0.by") == "fay"
   })
-}
-
-fn ranking(member: TestClient, project: Str) -> List<Int> {
-  listed = member.get("{project}/credentials")
-  List.filled_by(listed.int_at("total"), at => listed.int_at("credentials.{at}.id"))
 }
 
 test "credentials are ranked by contractors and then files, with closed ones last" with scenarios {

@@ -70,3 +70,22 @@ pub fn let_read(
   grant = json.object().put("contractor", contractor).put("folder", folder)
   client.post("{project}/grants", grant.put("from", from).put("until", until).finish())
 }
+
+// Reads a path, and expects the reply to show none of the values that the scenes use most.
+pub fn look(member: TestClient, path: Str) -> Reply {
+  reply = member.get(path)
+  for value in ["postgres", "changeme", "tulip7"] { expect not reply.contains(value) }
+  reply
+}
+
+// The status and presence of the project's first credential.
+pub fn standing(member: TestClient, project: Str) -> (Text, Text) {
+  shown = look(member, "{project}/credentials/1")
+  (shown.text_at("status"), shown.text_at("presence"))
+}
+
+// The ids of the project's credentials, in the list's order.
+pub fn ranking(member: TestClient, project: Str, query: Str = "") -> List<Int> {
+  listed = look(member, "{project}/credentials{query}")
+  List.filled_by(listed.int_at("total"), at => listed.int_at("credentials.{at}.id"))
+}

@@ -1,6 +1,6 @@
 // A snapshot may skip folders of other people's code.
 import server/scenarios { Reply, TestClient, kill, start }
-import ./scenes { dismiss, let_read, mark, send, set_baseline, set_up_team, with_server }
+import ./scenes { dismiss, let_read, mark, send, set_baseline, set_up_team, standing, with_server }
 
 // An accepted snapshot's `files`, `skipped` and `new`.
 fn counts(reply: Reply) -> (Int, Int, Int) {
@@ -92,12 +92,6 @@ test "a skipped file's secrets don't count toward the project's limit" with scen
     expect send(fay, project, files).status() == 422
     expect counts(send(fay, project, files, skip: ["vendor"])) == (1, 1, 0)
   })
-}
-
-// The status and presence of the project's first credential.
-fn standing(member: TestClient, project: Str) -> (Text, Text) {
-  shown = member.get("{project}/credentials/1")
-  (shown.text_at("status"), shown.text_at("presence"))
 }
 
 test "skipping its folder doesn't close a credential, or hide its return" with scenarios {

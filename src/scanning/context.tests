@@ -1,3 +1,5 @@
+import ./samples { text_of }
+
 fn values_in(line: Str, format: Format = :other) -> List<Text> {
   secrets_in(line, format).map(span => span.text(line).utf8_lossy())
 }
@@ -57,7 +59,7 @@ test "references and blanks aren't secrets" {
 expect values_in("url: https://example.com:8443/a@b").is_empty()
 
 test "any line gives spans that are inside it, in order" (pieces: List<u8>, format: Format) {
-  parts = [
+  parts: List<Text> = [
     "token",
     "--pw",
     "=",
@@ -88,7 +90,7 @@ test "any line gives spans that are inside it, in order" (pieces: List<u8>, form
     "PASSWORD",
     "Bearer ",
   ]
-  line = pieces.map(piece => parts[Int(piece) % parts.size]).join("")
+  line = text_of(parts, pieces)
   var last_end = 0
   for span in secrets_in(line, format) {
     expect last_end <= span.start < span.end <= line.size

@@ -1,3 +1,5 @@
+import ./samples { picked, text_of }
+
 fn found_in(content: Str, path: Str = "settings") -> List<(Text, Reason)> {
   findings_in(path, content).map(found => (found.span.text(content).utf8_lossy(), found.reason))
 }
@@ -70,8 +72,8 @@ const contexts: List<(List<Text>, List<Text>)> = [
 ]
 
 fn drawn_password(picks: [u8]) -> Text {
-  parts = ["a", "n", "Z", "7", "_", "-", ".", "!", "+", "é"]
-  "t{picks.map(pick => parts[Int(pick) % parts.size]).join("")}"
+  parts: List<Text> = ["a", "n", "Z", "7", "_", "-", ".", "!", "+", "é"]
+  "t{text_of(parts, picks)}"
 }
 
 // A value with anything more or less would be looked for in vain, or confused with another.
@@ -126,8 +128,7 @@ test "whitespace of any kind around a password without quotes isn't part of it" 
     }
   }
 
-  drawn = gap_picks.map(pick => copy kinds[Int(pick) % kinds.size])
-  for gap in [copy drawn[0], drawn.join("")] {
+  for gap in [picked(kinds, gap_picks[0]), text_of(kinds, gap_picks)] {
     expected: List<(Text, Reason)> = [(copy password, :context)]
     for shape in shapes {
       content = shape.replace("~", gap).replace("VALUE", password)

@@ -1,7 +1,7 @@
 // Each private key is one credential. These have the layout of real keys, with drawn numbers.
 import random
 import ../secrets { Secrets }
-import ./scan { File, Scan }
+import ./samples { scan_of }
 
 fn tagged(tag: u8, content: [u8]) -> List<u8> {
   size = u16(content.size).be_bytes()
@@ -74,10 +74,6 @@ fn common_keys(seed: Int) -> List<Text> {
     pkcs8("2a864886f70d01010a", sequence([tagged(0xa0, drawn(0, 50))]), rsa),
     pkcs8("2b6570", [], tagged(4, drawn(seed, 32))),
   ]
-}
-
-fn scan_of(contents: [Text], take known: Secrets = Secrets()) -> Scan {
-  scan.run(known, List.filled_by(contents.size, at => File { path: "{at}", content: contents[at] }))
 }
 
 fn four_ways(key: Str) -> List<Text> {

@@ -1,4 +1,5 @@
 import random
+import ./samples { picked }
 
 fn values_in(line: Str) -> List<Text> { secrets_in(line).map(span => span.text(line).utf8_lossy()) }
 
@@ -67,7 +68,7 @@ test "a name that ends in key labels no digest, and one that ends in a hash does
   value = each("9f86d081884c7d659a2feaa0c55ad015", "u8/Jd2+kQ0xVb7Lm3Zr9Tw==")
   var wrong = List<Text>()
   for (last, is_secret) in [("Key", true), ("Md5", false)] {
-    words = picks.map(pick => copy name_words[Int(pick) % name_words.size]) + [last]
+    words = picks.map(pick => picked(name_words, pick)) + [last]
     for name in [
       words.join(""),
       words.join("_").upper_ascii(),

@@ -1,10 +1,6 @@
 import random
 import sim
-
-// The files are named "0", "1" and so on.
-fn scan_of(contents: [Str], take known: Secrets = Secrets()) -> Scan {
-  run(known, List.filled_by(contents.size, at => File { path: "{at}", content: contents[at] }))
-}
+import ./samples { picked, scan_of, text_of }
 
 fn excerpt_of(content: Str) -> Text { scan_of([content]).copies[0].values()[0][0].excerpt }
 
@@ -132,8 +128,8 @@ const pairs: List<Text> = [
 ]
 
 test "an excerpt is the same whatever other value stands before its secret" (picks: [u8; 3]) {
-  parts = ["moon", "Light", "my", "old", "secret", "password", "Token", "_", "-", "."]
-  word = "a{picks.map(pick => parts[Int(pick) % parts.size]).join("")}"
+  parts: List<Text> = ["moon", "Light", "my", "old", "secret", "password", "Token", "_", "-", "."]
+  word = "a{text_of(parts, picks)}"
   var known = Secrets(), wrong = List<Text>()
   known.add("tulip7")
   for pair in pairs {
@@ -163,7 +159,7 @@ test "a snapshot with too many copies is refused, and not cut short" {
 test "whatever a file holds, each new value has a copy, and no excerpt shows it" (
   pieces: List<u8>,
 ) {
-  parts = [
+  parts: List<Text> = [
     "token",
     "pw=",
     "pw: ",
@@ -194,7 +190,7 @@ test "whatever a file holds, each new value has a copy, and no excerpt shows it"
     "-----END ",
     ".",
   ]
-  content = pieces.map(piece => parts[Int(piece) % parts.size]).join("")
+  content = text_of(parts, pieces)
   for copies in scan_of([content]).copies {
     expect copies.get("0") is some(sightings)
       and sightings.all(
@@ -253,12 +249,12 @@ test "every copy of a known value is found in any file, and nothing else is" (
 ) {
   value = each("test", "3d3d", "-pw!", "café", "daisy88", "daisy888")
   path = sim.one_of(["run.sh", "app.py", ".env"])
-  leads = ["", "la", "-p", "-K", "-4", "--p", "\\n", "\\T", "\\0", "%3D", "%0a", "%20", "%s", "%g1"]
+  leads: List<Text> = [
+    "", "la", "-p", "-K", "-4", "--p", "\\n", "\\T", "\\0", "%3D", "%0a", "%20", "%s", "%g1",
+  ]
   var content = ""
   for (before, lead, after) in places {
-    content.add(neighbors[Int(before) % neighbors.size])
-    content.add("{leads[Int(lead) % leads.size]}{value}")
-    content.add(neighbors[Int(after) % neighbors.size])
+    content.add("{picked(neighbors, before)}{picked(leads, lead)}{value}{picked(neighbors, after)}")
   }
 
   expect scanned_lines(content, value, path) == modeled_lines(content, value)
@@ -273,7 +269,7 @@ const tangled: List<Text> = [
 const fragments: List<Text> = ["ab", "abab", "a", "cd", "cdcd", "-", "-p", "%3D", "é", " ", "\n"]
 
 // The files that have copies of the value, each with their lines.
-fn modeled_copies(contents: [Str], value: Str) -> List<(Text, List<Int>)> {
+fn modeled_copies(contents: [Text], value: Str) -> List<(Text, List<Int>)> {
   by_file = List.filled_by(contents.size, at => ("{at}", modeled_lines(contents[at], value)))
   by_file.filter(((_, lines)) => not lines.is_empty())
 }
@@ -283,10 +279,9 @@ fn lines_by_file(copies: Copies) -> List<(Text, List<Int>)> {
 }
 
 // Expects a scan to find just what the model does for each value, as if the others weren't there.
-fn expect_modeled_copies(values: [Text], files: [Text]) {
+fn expect_modeled_copies(values: [Text], contents: [Text]) {
   var known = Secrets()
   for value in values { known.add(value) }
-  contents = files.map(content => content[..])
   expected = values.map(value => modeled_copies(contents, value))
   if expected.sum(copies => copies.sum(((_, lines)) => lines.size)) > 20_000 {
     expect scan_of(contents, known) fails error.Error { status: 422, .. }
@@ -312,12 +307,9 @@ test "each of several tangled values gets its own copies, in each file" (
   picks: List<u8>,
   files: List<List<u8>>,
 ) {
-  values = Set.of(picks.map(pick => copy tangled[Int(pick) % tangled.size])).keys()
+  values = Set.of(picks.map(pick => picked(tangled, pick))).keys()
   pieces = tangled + fragments
-  expect_modeled_copies(
-    values,
-    files.map(file => file.map(pick => copy pieces[Int(pick) % pieces.size]).join("")),
-  )
+  expect_modeled_copies(values, files.map(file => text_of(pieces, file)))
 }
 
 test "tangled values that are new in a snapshot are kept apart, and found in its earlier files" {
@@ -364,8 +356,7 @@ const skippable_lines: List<Text> = one_of_each
 type Picks = List<u8> where it.size <= 8
 
 fn file_of(path: ProjectPath, picks: [u8]) -> File {
-  lines = picks.map(pick => copy skippable_lines[Int(pick) % skippable_lines.size])
-  File { path, content: lines.join("\n") }
+  File { path, content: text_of(skippable_lines, picks, "\n") }
 }
 
 test "a scan learns as if skipped files weren't sent, and finds copies as if they weren't skipped" (
