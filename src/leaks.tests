@@ -58,6 +58,23 @@ test "an excerpt doesn't show a password that nothing recognized" with scenarios
   })
 }
 
+test "a hint shows nothing of a short password that stands beside another" with scenarios {
+  (path, content, total) = each(
+    ("web/login.sh", `curl -d "client_secret=tulip7&password=4821" https://example.com`, 2),
+    ("web/app.conf", `pw = isLive ? "moonlight" : "tulip7"`, 1),
+  )
+  with_server(() => {
+    (_, fay, project) = set_up_team()
+    _ = send(fay, project, [(path, content)])
+    expect fay.get("{project}/credentials").int_at("total") == total
+    for id in 1..=total {
+      shown = fay.get("{project}/credentials/{id}")
+      expect shown.text_at("hint") == "***"
+      expect not shown.body.contains("tulip7") and not shown.body.contains("4821")
+    }
+  })
+}
+
 test "a doubled slash doesn't send a secret back in a redirect" with scenarios {
   with_server(() => {
     (_, fay, project) = set_up_team()
