@@ -9,7 +9,7 @@
 //   credential.stet, and those on `save` in snapshots.stet. repeats.stet gives no repeated
 //   request a stored `closed`.
 // - Two secrets are taken for one, so that revoking or dismissing one hides the other. That each is
-//   picked out whole is tested in scanning/detect.tests and scanning/private_keys.tests.
+//   picked out whole is tested in tracking.tests, and beside each of the scanner's modules.
 // - A hint shows part of a short password. See the claims on `Secrets.hint`, and for a password
 //   that's run together with other text, scanning/scan.tests.
 // - A credential is shown as dismissed after a new copy has come. See the claims on
@@ -19,7 +19,7 @@
 //   `State.rules` refuses any that loses a credential's history or a grant, or moves a baseline
 //   back.
 // - A copy of a known value is missed. See the claims on `run` in scanning/scan.stet. That the
-//   value is picked out exactly is tested in scanning/detect.tests and scanning/scan.tests.
+//   value is picked out exactly is tested in scanning/bare.tests, connection.tests and scan.tests.
 // - A skipped folder adds a credential, or hides a copy of a known one. See the claims on `run` and
 //   `save`, whose claims about copies cover every file that was sent.
 // - Someone outside a team reads or changes its project. See access.stet and `State.rules`.

@@ -1,4 +1,4 @@
-import ./samples { text_of }
+import ./samples { Ways, drawn_password, found_in, misread, text_of }
 
 fn values_in(line: Str, format: Format = :other) -> List<Text> {
   secrets_in(line, format).map(span => span.text(line).utf8_lossy())
@@ -57,6 +57,20 @@ test "references and blanks aren't secrets" {
 }
 
 expect values_in("url: https://example.com:8443/a@b").is_empty()
+expect found_in("redis://app:tulip7\u{a0}@cache") == [("tulip7", :context)]
+
+test "a URL's password takes in nothing after its host" (picks: [u8; 4]) {
+  password = "{drawn_password(picks)}{each("", "@123", "?x", ";x", "#x", ":x", "&id=x")}"
+  urls = Ways {
+    path: ".env",
+    hosts: ["", "/a@b", "?to=a@b", "?a=1&to=a@b", ";user=a@b", ",from=a@b"].map(
+      tail => "MAIL=smtp://app:VALUE@TEXT{tail}"
+    ),
+    texts: ["mail", "mail.example.com:587", "[::1]:25"],
+  }
+
+  expect misread([urls], password) == []
+}
 
 test "any line gives spans that are inside it, in order" (pieces: List<u8>, format: Format) {
   parts: List<Text> = [

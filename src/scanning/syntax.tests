@@ -1,4 +1,5 @@
 import ./place { Format }
+import ./samples { Ways, drawn_password, found_in }
 
 // The value that the line gives to the name "pw" or "--pw".
 fn value_in(line: Str, format: Format = :other) -> Text? {
@@ -66,3 +67,46 @@ test "in code, only a string is a value" {
     :code,
   ) == "tulip7"
 }
+
+// XML's elements and what they may hold, whether or not that's a secret.
+const elements = Ways {
+  hosts: [
+    "<password>TEXT</password>",
+    "  <dbPassword> TEXT </dbPassword>",
+    `<entry key="token">TEXT</entry>`,
+    "<user>TEXT</user><password>TEXT</password><token>daisy8</token>",
+    "<connection>TEXT</connection>",
+  ],
+  texts: [
+    "VALUE",
+    " VALUE\u{a0}",
+    "VALUE VALUE",
+    "",
+    "null",
+    `${VALUE}`,
+    "Server=db;Password=VALUE",
+    "login --password VALUE",
+    "redis://app:VALUE@cache",
+    "q7Zp2LmX9vRt4KbW8nYc",
+  ],
+}
+
+test "an element gives the same secrets with CDATA as without" (picks: [u8; 4]) {
+  var wrong = List<Text>()
+  for element in elements.hosts {
+    for text in elements.texts.map(it => it.replace("VALUE", drawn_password(picks))) {
+      wrapped = element.replace("TEXT", "<![CDATA[{text}]]>")
+      if found_in(wrapped) != found_in(element.replace("TEXT", text)) { wrong.push(wrapped) }
+    }
+  }
+
+  expect wrong == []
+}
+
+test "a password in CDATA may have any of XML's marks" {
+  password = each("tu<lip7", "<tulip7", "tu&lip>7", "tulip7]", "tu]]lip7", "tulip7</b>")
+  expect found_in("<password><![CDATA[{password}]]></password>") == [(password, :context)]
+}
+
+expect found_in("<password><![CDATA[]]></password>").is_empty()
+expect found_in("<env><![CDATA[\nPW=tulip7]]></env>") == [("tulip7", :context)]
