@@ -54,14 +54,44 @@ These are the ones that neither SPEC.md nor README.md gives.
 - A secret has at least 4 bytes, or 20 if only its randomness marks it. UUIDs and certificates aren't taken
   for random secrets.
 - A random value leaves out an option, an escape or a path before it.
-- `Basic` and `Token` are left out of a value as `Bearer` is, unless its name says that it's a password.
-  So are SQL's `MD5(…)` and its like.
+- `<password><![CDATA[tulip7]]></password>` has the value that's inside the CDATA. Only an element's first
+  section is read, up to the end of its line, and only if no other text comes before it.
+- A value may be on the line below `password:`, `"password":`, `password =` or `<password>`. The name has to be
+  alone on its line, with no comment, attribute or list's dash. The very next line has to be indented
+  further, counting a tab as one space, and hold one word or one quoted text. Only a comma, a semicolon,
+  a comment or a closing tag may follow that. In source code, only a quoted text counts below `:` or `=`.
+- So these aren't found there: several words without quotes, a word that begins like a tag, a comment or a
+  list, and one that looks like a setting. That leaves out `rules:` and `min=8`, but also `tu:lip7` and `tulip7=`.
+- A random value is taken for a digest if a word such as `sha256`, `md5` or `checksum` is in the 20 bytes
+  before it, unless that's part of a name whose last word is `key`. So `HMAC_SHA256_KEY` and `hmacSha256Key`
+  name secrets, but `GPG_KEY_SHA256` and `SHA256_KEY_OLD` don't, and nor does `key` in `alg=md5 key=…`.
+  Such a name isn't enough by itself: its value still has to look random.
+- A private key is known by its middle line. If that holds parameters that other keys may share, as in a DSA or
+  DH key, or an EC key with explicit parameters, it's known by a line of its own number.
+
+### Where a value ends
+- A quoted value ends at its quote.
+- Whitespace of any kind at the end of a value without quotes isn't part of it, and nor is any after a
+  setting's `:` or `=`. That's Unicode's, such as a no-break space, and the zero-width U+200B and U+FEFF.
+  Inside quotes it's kept. In a setting that begins its line, so is a no-break space between two words,
+  even if the second was meant as a command.
+- A password may have spaces in a connection string, after `password: ` or `password = `, and in a
+  `.properties`, `.ini` or `.cnf` file.
+- Where a command could follow, as after `PW=tulip7`, a space begins one. Outside a shell script, that's
+  not so if every word that's left begins with a capital or a digit, as in `PW=Blue Horse 42`.
+- In the middle of a command, a comma or an `&` begins something else unless a capital or a digit follows.
+- In `Bearer tulip7`, `PASSWORD('tulip7')` and a connection string's `Pwd={tulip7}`, the secret is `tulip7`.
+  `Basic` and `Token` are left out as `Bearer` is, unless the name says that it's a password. So are SQL's
+  `MD5(…)` and its like.
+- A URL's password may have a slash, so in `postgres://app:[REDACTED]@db/shop` it's `[REDACTED]`.
 - A space after a connection string's `;` makes no difference.
 - In a connection string that's a template, such as C#'s `$"…"`, `Password={…}` holds no value.
 
 ### What's shown
 - An excerpt keeps punctuation, the name of a setting that begins the line, and the secret's own name.
   Secrets are `***`, and other words `…`.
+- A value has no hint if it has a quote, another setting, or several words that aren't plain, since it may have
+  run on. Plain words are letters alone, or numbers of up to three digits.
 - Masking covers text from people and files. The API's own words, ids, numbers and dates aren't masked.
 
 ### Requests and accounts
